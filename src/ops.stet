@@ -16,6 +16,8 @@ pub table Op    | mnemonic: Str {
   copy_reversed | "copyrev"
 }
 
+pub fn Op.parse(mnemonic: Str) -> Op? { Op.all.first_where(op => op.mnemonic == mnemonic) }
+
 const low_half: u64 = 0xffff_ffff
 
 // What a healthy core answers.

@@ -1,0 +1,74 @@
+// A condition on the bits of an operation's operands. A fault is planted with one, and the finder
+// reports one, in the same notation: "a3=1,b8-15=0" says that a's bit 3 is set, and that b's bits 8
+// to 15 are clear.
+
+pub type Bit = Int where 0 <= it < 64
+pub type Operand = a | b
+
+// The words that have `values` in the bits of `mask`.
+pub data Pattern { mask: u64 = 0, values: u64 = 0 }
+
+pub data Trigger { a: Pattern = Pattern {}, b: Pattern = Pattern {} }
+
+pub inline fn Trigger.matches(self, a: u64, b: u64) -> Bool {
+  ((a & @a.mask) ^ @a.values) | ((b & @b.mask) ^ @b.values) == 0
+}
+
+pub fn Trigger.bit_count(self) -> Int { @a.mask.count_ones() + @b.mask.count_ones() }
+
+pub fn Trigger.names_any(self, operand: Operand, bits: u64) -> Bool {
+  pattern = match operand {
+    :a => @a
+    :b => @b
+  }
+
+  pattern.mask & bits != 0
+}
+
+// Adds the condition that these bits of the operand are all set, or all clear.
+pub fn Trigger.add(edit self, operand: Operand, bits: u64, is_set: Bool) {
+  edit pattern = match operand {
+    :a => @a
+    :b => @b
+  }
+
+  pattern.mask |= bits
+  pattern.values = if is_set { pattern.values | bits } else { pattern.values & ~bits }
+}
+
+pub Trigger is Shown {
+  fn text(self) -> Text { (@a.terms("a") + @b.terms("b")).join(",") }
+}
+
+fn Pattern.terms(self, name: Str) -> List<Text> {
+  ones = bit_ranges(@mask & @values).map(range => "{name}{range}=1")
+  zeros = bit_ranges(@mask & ~@values).map(range => "{name}{range}=0")
+  ones + zeros
+}
+
+// Names each run of set bits, as in ["3", "8-15"].
+pub fn bit_ranges(bits: u64) -> List<Text> {
+  var ranges = List<Text>(), left = bits
+  while left != 0 {
+    low = left.trailing_zeros()
+    high = low + (~(left >> low)).trailing_zeros() - 1
+    ranges.push(if low == high { "{low}" } else { "{low}-{high}" })
+    left &= ~bits_between(low, high)
+  }
+
+  ranges
+}
+
+// Reads "3" or "8-15".
+pub fn parse_bit_range(text: Str) -> u64? {
+  (first, last) = text.cut('-')
+  low = try parse_bit(first)
+  high = try parse_bit(last else first)
+  if low <= high { bits_between(low, high) } else { none }
+}
+
+fn parse_bit(text: Str) -> Bit? { Bit.of(try text.parse_digits(10)) }
+
+fn bits_between(low: Bit, high: Bit) -> u64 {
+  (u64.max_value() <<% low) & (u64.max_value() >> (63 - high))
+}
