@@ -1,0 +1,82 @@
+// Decides who is wrong when cores give different answers to identical work.
+must not panic
+
+pub type Verdict =
+  | agreed(u64)  // More cores gave this answer than any other, and at least two did.
+  | split        // No answer won, so nobody can be blamed.
+
+pub spec fn votes_for(answers: [u64], answer: u64) -> Int { answers.count(each => each == answer) }
+
+pub spec fn wins(answers: [u64], answer: u64) -> Bool {
+  votes_for(answers, answer) >= 2 and every other in answers {
+    other == answer or votes_for(answers, other) < votes_for(answers, answer)
+  }
+}
+
+pub fn vote(answers: [u64]) -> Verdict {
+  claim if result is :agreed(winner) { wins(answers, winner) }
+  claim if result is :split {
+    every answer in answers { not wins(answers, answer) }
+  }
+
+  var leader: u64 = 0, most = 0, is_tied = false
+  for at, answer in answers {
+    invariant most == 0 or most == votes_for(answers, leader)
+    invariant every i in 0..at { votes_for(answers, answers[i]) <= most }
+    invariant is_tied == any i in 0..at {
+      answers[i] != leader and votes_for(answers, answers[i]) == most
+    }
+
+    votes = answers.count(each => each == answer)
+
+    // This is the usual way out, on the first core, so a vote usually takes one pass.
+    if votes >= 2 and votes > answers.size - votes {
+      proof majority_wins(answers, answer)
+      return :agreed(answer)
+    }
+
+    if votes > most {
+      (leader, most, is_tied) = (answer, votes, false)
+    } else if votes == most and answer != leader {
+      is_tied = true
+    }
+  }
+
+  if most >= 2 and not is_tied { :agreed(leader) } else { :split }
+}
+
+pub fn Verdict.blames(self, answer: u64) -> Bool { self is :agreed(winner) and answer != winner }
+
+// Whoever is blamed, two others agree against them.
+pub proof fn blame_needs_two_others(answers: [u64], suspect: Size) {
+  require suspect < answers.size, vote(answers).blames(answers[suspect])
+
+  claim any other in answers { other != answers[suspect] and votes_for(answers, other) >= 2 }
+}
+
+// If most cores are right, none of those is blamed, and all of the rest are.
+pub proof fn most_being_right_is_enough(answers: [u64], right: u64) {
+  require answers.size >= 3, 2 * votes_for(answers, right) > answers.size
+
+  claim every answer in answers { vote(answers).blames(answer) == (answer != right) }
+
+  majority_wins(answers, right)
+}
+
+proof fn majority_wins(answers: [u64], answer: u64) {
+  require votes_for(answers, answer) >= 2, 2 * votes_for(answers, answer) > answers.size
+
+  claim wins(answers, answer)
+
+  prove every other in answers {
+    other == answer or votes_for(answers, other) + votes_for(answers, answer) <= answers.size
+  } by {
+    one_vote_each(answers, answer, other)
+  }
+}
+
+proof fn one_vote_each(answers: [u64], one: u64, other: u64) {
+  claim one == other or votes_for(answers, one) + votes_for(answers, other) <= answers.size
+
+  if answers.size > 0 { one_vote_each(answers[..answers.size - 1], one, other) }
+}
