@@ -10,7 +10,7 @@ pub type Register = Int where 0 <= it < register_count
 pub type Registers = [u64; register_count]
 pub type Count = Int where it >= 0
 
-pub type Chain { key: u64, pub readonly length: Count }
+pub type Chain { key: u64, pub readonly number: Count, pub readonly length: Count }
 
 // SplitMix64's increment.
 const stride: u64 = 0x9e37_79b9_7f4a_7c15
@@ -18,7 +18,7 @@ const stride: u64 = 0x9e37_79b9_7f4a_7c15
 inline fn draw(key: u64, position: u64) -> u64 { scramble(key +% position *% stride +% stride) }
 
 pub fn Chain.new(seed: u64, number: Count, length: Count) -> Chain {
-  Chain { key: draw(draw(seed, 0), u64(number)), length }
+  Chain { key: draw(draw(seed, 0), u64(number)), number, length }
 }
 
 pub fn Chain.first_registers(self) -> Registers {

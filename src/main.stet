@@ -1,20 +1,83 @@
 // corefinder: finds a simulated core that quietly miscalculates.
 import cli
+import cores
+import io
+import system
 import ./chain { Chain, Count }
+import ./cluster { Cluster, NoSuchCore }
 import ./core { Core, Run }
+import ./fault { Fault }
 import ./report
+import ./scan { Workload, scan }
 
 // Finds a simulated core that quietly miscalculates.
+// A FAULT is like core=5,op=mul,a3=1,b8-15=0,flip=12, and may have after=OP too.
+// The ops are add sub mul mulh div and or xor rotl copy copylo copyrev.
 type Command =
+  | scan(ScanOptions)  // compare the cores, and name any that are outvoted
   | list(ListOptions)  // print a chain's operations, with a healthy core's results
+
+type Positive = Int where it >= 1
+type CoreCount = Int where 2 <= it <= 1 << 32
+
+data ScanOptions {
+  cores: CoreCount = 8,       // how many cores to simulate
+  faults: List<Text>,         // plant this fault
+  seed: u64 = 1,              // chooses the operations
+  chains: Positive = 1000,    // how many chains each core runs
+  steps: Positive = 100_000,  // how many operations a chain has
+  threads: Positive?,         // use at most this many real threads
+}
 
 data ListOptions {
   seed: u64 = 1,      // chooses the operations
-  chain: Count = 0,   // which of the seed's chains, from 0
+  chain: Count = 0,   // which of the seed's chains
   steps: Count = 20,  // how many operations to print
 }
 
 Command is cli.Cli
+ScanOptions is cli.Cli { faults as "-f --fault FAULT" }
+
+const usage_exit_code: u8 = 2
+
+table exit_code(is_anyone_blamed: Bool, is_any_vote_split: Bool) -> u8 {
+  true  | _     => 1
+  false | true  => 3
+  false | false => 0
+}
+
+type UsageError { message: Text }
+
+fn parse_faults(texts: [Text]) -> List<Fault> {
+  texts.map(text => {
+    Fault.parse(text) catch mistake {
+      fail UsageError { message: "--fault {text}: {mistake.message}" }
+    }
+  })
+}
+
+fn make_cluster(size: CoreCount, faults: [Fault]) -> Cluster {
+  Cluster(size, faults) catch NoSuchCore { core } {
+    fail UsageError { message: "there's no core {core}: they go from 0 to {size - 1}" }
+  }
+}
+
+fn run_scan(options: ScanOptions) -> u8 {
+  cluster = make_cluster(options.cores, parse_faults(options.faults))
+  if options.threads is some(threads) { cores.at_most(threads) }
+
+  workload = Workload { seed: options.seed, chains: options.chains, steps: options.steps }
+  tally = scan(cluster, workload)
+  Console.print(report.workload_line(cluster.size, workload))
+  Console.print(report.outcome_line(tally))
+
+  suspects = tally.suspects.values().sorted_by(suspect => suspect.first.suspect)
+  for suspect in suspects {
+    Console.print("\n" + report.suspect_lines(suspect).join("\n"))
+  }
+
+  exit_code(not suspects.is_empty(), tally.splits is not none)
+}
 
 fn run_list(options: ListOptions) -> u8 {
   var run = Run(Core.healthy(), Chain(options.seed, options.chain, options.steps))
@@ -27,9 +90,16 @@ fn run_list(options: ListOptions) -> u8 {
   0
 }
 
+fn dispatch(command: Command) -> u8 {
+  match command {
+    :scan(options) => run_scan(options)
+    :list(options) => run_list(options)
+  }
+}
+
 fn main() -> u8 {
   command = cli.read<Command>("corefinder") catch e { return cli.report(e) }
-  match command {
-    :list(options) => run_list(options)
+  dispatch(command) catch UsageError { message } {
+    io.report(usage_exit_code, "corefinder: {system.unquoted_line(message)}")
   }
 }

@@ -16,6 +16,52 @@ test "a seed's operations are fixed" with scenarios {
   })
 }
 
+const small_scan = "scan --chains 40 --steps 500"
+
+test "healthy cores agree on the seed's fixed signature" with scenarios {
+  with_tool(() => {
+    expect run_command("{small_scan} --cores 3") == CommandResult {
+      stdout: "3 cores each ran 40 chains of 500 operations, from seed 1.\n"
+        + "All agree on signature 56e017be67a354e8.\n",
+    }
+  })
+}
+
+test "a faulty core is named, and the signature is still the healthy one" with scenarios {
+  with_tool(() => {
+    result = run_command("{small_scan} --cores 3 -f core=1,op=mul,a3=1,b8-15=0,flip=12")
+    expect result.exit_code == 1
+    expect result.stdout.contains("signature 56e017be67a354e8.\n\nSuspect: core 1\n")
+  })
+}
+
+test "a tie is reported, and blames nobody" with scenarios {
+  with_tool(() => {
+    expect run_command("{small_scan} --cores 2 -f core=1,op=mul,flip=0") == CommandResult {
+      exit_code: 3,
+      stdout: "2 cores each ran 40 chains of 500 operations, from seed 1.\n"
+        + "The cores disagreed with no winner on 40 chains, first on chain 0. "
+        + "Nobody is blamed for that.\n",
+    }
+  })
+}
+
+fn refusal(message: Str) -> CommandResult {
+  CommandResult { exit_code: 2, stderr: "corefinder: {message}\n" }
+}
+
+test "a wrong command line is refused" with scenarios {
+  with_tool(() => {
+    expect run_command("scan -f core=8,op=mul,flip=0")
+      == refusal("there's no core 8: they go from 0 to 7")
+    expect run_command("scan -f core=0,op=mul")
+      == refusal("--fault core=0,op=mul: it needs a core, an op and a bit to flip")
+    for option in ["--cores 1", "--chains 0", "--steps 0", "--threads 0", "--seed -1"] {
+      expect run_command("scan {option}").exit_code == 2
+    }
+  })
+}
+
 test "a reader that goes away ends the tool with 141" with scenarios {
   with_tool(() => {
     process = start_command("list")
