@@ -23,3 +23,14 @@ expect_text usage
 
 expect_exit 0 list --steps 5000
 expect_text 80b09650de47e125
+
+# The default workload is 100 million operations for each core. Tests in Stet run on one thread and
+# one lane at a time, so only this shows that real threads and vectors give the same report.
+faults="-f core=5,op=mul,a0-7=1,b8-15=0,flip=12 -f core=2,op=copy,a50-63=1,flip=3,after=div"
+expect_exit 1 scan $faults
+expect_text 'signature e4ad9e4261eeb4c1'
+mv out expected
+for threads in 1 2 3; do
+  expect_exit 1 scan $faults --threads $threads
+  diff expected out
+done
