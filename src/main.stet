@@ -3,6 +3,7 @@ import cli
 import cores
 import io
 import system
+import ./bisect { first_wrong_step }
 import ./chain { Chain, Count }
 import ./cluster { Cluster, NoSuchCore }
 import ./core { Core, Run }
@@ -73,7 +74,8 @@ fn run_scan(options: ScanOptions) -> u8 {
 
   suspects = tally.suspects.values().sorted_by(suspect => suspect.first.suspect)
   for suspect in suspects {
-    Console.print("\n" + report.suspect_lines(suspect).join("\n"))
+    step = first_wrong_step(cluster, suspect.first)
+    Console.print("\n" + report.suspect_lines(suspect, step).join("\n"))
   }
 
   exit_code(not suspects.is_empty(), tally.splits is not none)

@@ -38,18 +38,16 @@ pub fn outcome_line(tally: Tally) -> Text {
   }
 }
 
-pub fn suspect_lines(suspect: Suspect) -> List<Text> {
+pub fn suspect_lines(suspect: Suspect, step: Count) -> List<Text> {
   blame = suspect.first
   [
     "Suspect: core {blame.suspect}",
-    field(
-      "outvoted",
-      "on {suspect.chains_lost.with_noun("chain", "chains")}, first on chain {blame.chain.number}",
-    ),
+    field("outvoted", "on {suspect.chains_lost.with_noun("chain", "chains")}"),
+    field("first error", "chain {blame.chain.number}, step {step}"),
     field("witnesses", core_list(blame.witnesses)),
   ]
 }
 
-fn field(name: Str, value: Str) -> Text { "  {name.pad_end(11)} {value}" }
+fn field(name: Str, value: Str) -> Text { "  {name.pad_end(12)} {value}" }
 
 fn core_list(ids: [CoreId]) -> Text { "cores {ids.map(id => "{id}").join(", ")}" }
