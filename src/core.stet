@@ -21,6 +21,15 @@ pub fn Core.execute(edit self, operation: Operation) -> u64 {
   operation.op.compute(operation.a, operation.b) ^ damage
 }
 
+// Runs a short test, and returns its last result. Any earlier operations only set the scene.
+pub fn Core.answer_to(self, test: [Operation]) -> u64 {
+  require test.size > 0
+
+  var core = copy self
+  for operation in test[..test.size - 1] { _ = core.execute(operation) }
+  core.execute(test[test.size - 1])
+}
+
 // A core that's partway through a chain. A copy of one is a checkpoint to resume from.
 pub type Run {
   core: Core,

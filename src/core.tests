@@ -1,4 +1,4 @@
-fn core_with(faults: [Str]) -> Core { Core(faults.map(text => Fault.parse(text))) }
+import ./helpers { core_with }
 
 test "a faulty core is only wrong on its op and its data" {
   var core = core_with(["core=0,op=add,a0=1,flip=4"])

@@ -1,0 +1,56 @@
+// Tries a short test on a suspect and its witnesses.
+import ./blame { Blame }
+import ./cluster { Cluster }
+import ./core { Core }
+import ./ops { Operation }
+import ./vote { Verdict, vote }
+
+// The cores, as they are after a reset.
+pub data Panel { suspect: Core, witnesses: List<Core> }
+
+pub fn Panel.new(cluster: Cluster, blame: Blame) -> Panel {
+  Panel {
+    suspect: cluster.core(blame.suspect),
+    witnesses: blame.witnesses.map(id => cluster.core(id)),
+  }
+}
+
+// Only `Panel.try_test` makes one, and nothing can change it, so a test that hasn't been seen to
+// fail can't be reported.
+pub type FailingTest {
+  pub readonly operations: List<Operation>,
+  pub readonly suspect_answer: u64,
+  pub readonly agreed_answer: u64,
+}
+  claim @operations.size > 0
+
+// The suspect gives one answer to the test, and at least two witnesses give another.
+pub spec fn fails_on(panel: Panel, test: FailingTest) -> Bool {
+  test.suspect_answer != test.agreed_answer
+    and panel.suspect.answer_to(test.operations) == test.suspect_answer
+    and panel.witnesses.count(core => core.answer_to(test.operations) == test.agreed_answer) >= 2
+}
+
+// Returns none unless the suspect is outvoted.
+pub fn Panel.try_test(self, operations: [Operation]) -> FailingTest? {
+  require operations.size > 0
+
+  claim if result is some(test) { test.operations == operations and fails_on(self, test) }
+
+  suspect_answer = @suspect.answer_to(operations)
+  :agreed(agreed_answer) = @vote_on(operations, suspect_answer) else return none
+  if agreed_answer == suspect_answer { return none }
+  FailingTest { operations, suspect_answer, agreed_answer }
+}
+
+// Whether the suspect's answer wins. If the vote is split, a test neither passes nor fails.
+pub fn Panel.passes(self, operations: [Operation]) -> Bool {
+  suspect_answer = @suspect.answer_to(operations)
+  @vote_on(operations, suspect_answer) == :agreed(suspect_answer)
+}
+
+fn Panel.vote_on(self, operations: [Operation], suspect_answer: u64) -> Verdict {
+  var answers = @witnesses.map(core => core.answer_to(operations))
+  answers.push(suspect_answer)
+  vote(answers)
+}
