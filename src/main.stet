@@ -2,11 +2,12 @@
 import cli
 import cores
 import io
+import parallel
 import system
-import ./bisect { first_wrong_step }
 import ./chain { Chain, Count }
 import ./cluster { Cluster, NoSuchCore }
 import ./core { Core, Run }
+import ./diagnose { diagnose }
 import ./fault { Fault }
 import ./report
 import ./scan { Workload, scan }
@@ -73,9 +74,9 @@ fn run_scan(options: ScanOptions) -> u8 {
   Console.print(report.outcome_line(tally))
 
   suspects = tally.suspects.values().sorted_by(suspect => suspect.first.suspect)
-  for suspect in suspects {
-    step = first_wrong_step(cluster, suspect.first)
-    Console.print("\n" + report.suspect_lines(suspect, step).join("\n"))
+  diagnoses = parallel.map(suspects, suspect => diagnose(cluster, suspect.first))
+  for at, suspect in suspects {
+    Console.print("\n" + report.suspect_lines(suspect, diagnoses[at]).join("\n"))
   }
 
   exit_code(not suspects.is_empty(), tally.splits is not none)

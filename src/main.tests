@@ -27,11 +27,39 @@ test "healthy cores agree on the seed's fixed signature" with scenarios {
   })
 }
 
-test "a faulty core is named, and the signature is still the healthy one" with scenarios {
+const two_faults =
+  "--cores 5 -f core=3,op=mul,a3=1,b8-15=0,flip=12 " + "-f core=0,op=copy,after=div,flip=0-7"
+
+test "faulty cores are diagnosed, and the signature is still the healthy one" with scenarios {
   with_tool(() => {
-    result = run_command("{small_scan} --cores 3 -f core=1,op=mul,a3=1,b8-15=0,flip=12")
-    expect result.exit_code == 1
-    expect result.stdout.contains("signature 56e017be67a354e8.\n\nSuspect: core 1\n")
+    expect run_command("{small_scan} {two_faults}") == CommandResult {
+      exit_code: 1,
+      stdout: """
+        5 cores each ran 40 chains of 500 operations, from seed 1.
+        Found 2 suspects. The cores that won the votes give signature 56e017be67a354e8.
+
+        Suspect: core 0
+          outvoted     on 40 chains
+          witnesses    cores 1, 2, 4
+          first error  chain 0, step 135
+          operation    copy, right after div
+          trigger      no single bit matters
+          wrong bits   0-7
+          short test   div:0x0:0x0 copy:0x0:0x0
+          its result   0xff, against the witnesses' 0x0
+
+        Suspect: core 3
+          outvoted     on 35 chains
+          witnesses    cores 1, 2, 4
+          first error  chain 0, step 214
+          operation    mul
+          trigger      a3=1,b8-15=0
+          wrong bits   12
+          short test   mul:0x8:0x0
+          its result   0x1000, against the witnesses' 0x0
+
+        """,
+    }
   })
 }
 

@@ -1,9 +1,11 @@
 // The words and layout of what the commands print.
 import ./chain { Count }
+import ./diagnose { Diagnosis }
 import ./fault { CoreId }
 import ./ops { Operation }
 import ./scan { Suspect, Tally, Workload }
 import ./signature { Signature }
+import ./trigger { bit_ranges }
 
 fn word(value: u64) -> Text { value.hex(16) }
 
@@ -38,13 +40,38 @@ pub fn outcome_line(tally: Tally) -> Text {
   }
 }
 
-pub fn suspect_lines(suspect: Suspect, step: Count) -> List<Text> {
+pub fn suspect_lines(suspect: Suspect, diagnosis: Diagnosis?) -> List<Text> {
   blame = suspect.first
-  [
+  var lines: List<Text> = [
     "Suspect: core {blame.suspect}",
     field("outvoted", "on {suspect.chains_lost.with_noun("chain", "chains")}"),
-    field("first error", "chain {blame.chain.number}, step {step}"),
     field("witnesses", core_list(blame.witnesses)),
+  ]
+
+  if diagnosis is some(found) {
+    lines.push(field("first error", "chain {blame.chain.number}, step {found.step}"))
+    lines.append(diagnosis_lines(found))
+  } else {
+    lines.push(field("first error", "chain {blame.chain.number}"))
+    lines.push(field("short test", "none, since the error didn't repeat outside its chain"))
+  }
+
+  lines
+}
+
+fn diagnosis_lines(diagnosis: Diagnosis) -> List<Text> {
+  test = diagnosis.test
+  latest_first = test.operations.reversed().map(operation => operation.op.mnemonic)
+  trigger = diagnosis.trigger
+  [
+    field("operation", latest_first.join(", right after ")),
+    field("trigger", if trigger.bit_count() > 0 { "{trigger}" } else { "no single bit matters" }),
+    field("wrong bits", bit_ranges(test.suspect_answer ^ test.agreed_answer).join(",")),
+    field("short test", test.operations.map(operation => "{operation}").join(" ")),
+    field(
+      "its result",
+      "0x{test.suspect_answer.hex(1)}, against the witnesses' 0x{test.agreed_answer.hex(1)}",
+    ),
   ]
 }
 
