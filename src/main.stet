@@ -9,14 +9,18 @@ import ./cluster { Cluster, NoSuchCore }
 import ./core { Core, Run }
 import ./diagnose { diagnose }
 import ./fault { Fault }
+import ./ops { Operation }
 import ./report
 import ./scan { Workload, scan }
+import ./vote { vote }
 
 // Finds a simulated core that quietly miscalculates.
 // A FAULT is like core=5,op=mul,a3=1,b8-15=0,flip=12, and may have after=OP too.
 // The ops are add sub mul mulh div and or xor rotl copy copylo copyrev.
 type Command =
   | scan(ScanOptions)  // compare the cores, and name any that are outvoted
+  // run a short test, such as mul:0x8:0x0, on every core
+  | replay(operations: TestWords, ReplayOptions)
   | list(ListOptions)  // print a chain's operations, with a healthy core's results
 
 type Positive = Int where it >= 1
@@ -31,6 +35,13 @@ data ScanOptions {
   threads: Positive?,         // use at most this many real threads
 }
 
+type TestWords = List<Text> where it.size > 0
+
+data ReplayOptions {
+  cores: CoreCount = 8,  // how many cores to simulate
+  faults: List<Text>,    // plant this fault
+}
+
 data ListOptions {
   seed: u64 = 1,      // chooses the operations
   chain: Count = 0,   // which of the seed's chains
@@ -39,6 +50,7 @@ data ListOptions {
 
 Command is cli.Cli
 ScanOptions is cli.Cli { faults as "-f --fault FAULT" }
+ReplayOptions is cli.Cli { faults as "-f --fault FAULT" }
 
 const usage_exit_code: u8 = 2
 
@@ -82,6 +94,18 @@ fn run_scan(options: ScanOptions) -> u8 {
   exit_code(not suspects.is_empty(), tally.splits is not none)
 }
 
+fn run_replay(words: TestWords, options: ReplayOptions) -> u8 {
+  cluster = make_cluster(options.cores, parse_faults(options.faults))
+  operations = words.map(word => {
+    Operation.parse(word) else fail UsageError { message: "{word} isn't OP:A:B, as in mul:0x8:0" }
+  })
+
+  answers = List.filled_by(cluster.size, id => cluster.core(id).answer_to(operations))
+  verdict = vote(answers)
+  for line in report.replay_lines(answers, verdict) { Console.print(line) }
+  exit_code(answers.any(answer => verdict.blames(answer)), verdict is :split)
+}
+
 fn run_list(options: ListOptions) -> u8 {
   var run = Run(Core.healthy(), Chain(options.seed, options.chain, options.steps))
   Console.print(report.listing_heading)
@@ -96,6 +120,7 @@ fn run_list(options: ListOptions) -> u8 {
 fn dispatch(command: Command) -> u8 {
   match command {
     :scan(options) => run_scan(options)
+    :replay(words, options) => run_replay(words, options)
     :list(options) => run_list(options)
   }
 }

@@ -74,6 +74,22 @@ test "a tie is reported, and blames nobody" with scenarios {
   })
 }
 
+test "the short tests fail again when they're replayed" with scenarios {
+  with_tool(() => {
+    expect run_command("replay {two_faults} div:0x0:0x0 copy:0x0:0x0")
+      == CommandResult { exit_code: 1, stdout: "4 of 5 cores give 0x0.\nCore 0 gives 0xff.\n" }
+    expect run_command("replay {two_faults} mul:0x8:0x0")
+      == CommandResult { exit_code: 1, stdout: "4 of 5 cores give 0x0.\nCore 3 gives 0x1000.\n" }
+    expect run_command("replay {two_faults} copy:0x0:0x0")
+      == CommandResult { stdout: "5 of 5 cores give 0x0.\n" }
+    expect run_command("replay --cores 2 -f core=1,op=add,flip=0 add:2:2") == CommandResult {
+      exit_code: 3,
+      stdout: "The cores disagree with no winner, so nobody is blamed.\n"
+        + "Core 0 gives 0x4.\nCore 1 gives 0x5.\n",
+    }
+  })
+}
+
 fn refusal(message: Str) -> CommandResult {
   CommandResult { exit_code: 2, stderr: "corefinder: {message}\n" }
 }
@@ -84,6 +100,8 @@ test "a wrong command line is refused" with scenarios {
       == refusal("there's no core 8: they go from 0 to 7")
     expect run_command("scan -f core=0,op=mul")
       == refusal("--fault core=0,op=mul: it needs a core, an op and a bit to flip")
+    expect run_command("replay mul:8") == refusal("mul:8 isn't OP:A:B, as in mul:0x8:0")
+    expect run_command("replay").exit_code == 2
     for option in ["--cores 1", "--chains 0", "--steps 0", "--threads 0", "--seed -1"] {
       expect run_command("scan {option}").exit_code == 2
     }

@@ -51,3 +51,21 @@ pub data Operation { op: Op, a: u64, b: u64 }
 pub Operation is Shown {
   fn text(self) -> Text { "{@op.mnemonic}:0x{@a.hex(1)}:0x{@b.hex(1)}" }
 }
+
+// Reads OP:A:B, where each operand is in decimal, or in hex after 0x.
+pub fn Operation.parse(text: Str) -> Operation? {
+  [op, a, b] = text.split(':').list() else return none
+  Operation { op: try Op.parse(op), a: try parse_word(a), b: try parse_word(b) }
+}
+
+fn parse_word(text: Str) -> u64? {
+  digits = text.strip_prefix("0x") else return text.to_u64()
+  if digits.is_empty() { return none }
+
+  var word: u64 = 0
+  for digit in digits.bytes {
+    word = (try word.checked_mul(16)) | u64(try digit.to_digit(16))
+  }
+
+  word
+}

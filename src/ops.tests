@@ -17,3 +17,18 @@ test Op.compute {
 }
 
 expect "{Operation { op: :multiply_high, a: 255, b: 0 }}" == "mulh:0xff:0x0"
+
+test "an operation reads back as it's written" (operation: Operation) {
+  expect Operation.parse("{operation}") == operation
+}
+
+expect Operation.parse("add:18446744073709551615:0xFF") == Operation { op: :add, a: ones, b: 255 }
+
+test "a malformed operation is refused" {
+  for text in ["", "add:1", "add:1:2:3", "sqrt:1:2", "add:-1:2", "add:0x:2", "add:1:0xg"] {
+    expect Operation.parse(text) is none
+  }
+
+  expect Operation.parse("add:0x10000000000000000:0") is none
+  expect Operation.parse("add:18446744073709551616:0") is none
+}

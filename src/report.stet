@@ -6,6 +6,7 @@ import ./ops { Operation }
 import ./scan { Suspect, Tally, Workload }
 import ./signature { Signature }
 import ./trigger { bit_ranges }
+import ./vote { Verdict }
 
 fn word(value: u64) -> Text { value.hex(16) }
 
@@ -73,6 +74,24 @@ fn diagnosis_lines(diagnosis: Diagnosis) -> List<Text> {
       "0x{test.suspect_answer.hex(1)}, against the witnesses' 0x{test.agreed_answer.hex(1)}",
     ),
   ]
+}
+
+// After a split vote, it lists every core's answer.
+pub fn replay_lines(answers: [u64], verdict: Verdict) -> List<Text> {
+  var lines: List<Text> = match verdict {
+    :agreed(winner) => {
+      [
+        "{answers.count(answer => answer == winner)} of {answers.size} cores give 0x{winner.hex(1)}.",
+      ]
+    }
+    :split => ["The cores disagree with no winner, so nobody is blamed."]
+  }
+
+  for id, answer in answers {
+    if verdict != :agreed(answer) { lines.push("Core {id} gives 0x{answer.hex(1)}.") }
+  }
+
+  lines
 }
 
 fn field(name: Str, value: Str) -> Text { "  {name.pad_end(12)} {value}" }
