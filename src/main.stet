@@ -10,6 +10,7 @@ import ./core { Core, Run }
 import ./diagnose { diagnose }
 import ./fault { Fault }
 import ./ops { Operation }
+import ./planting { random_faults }
 import ./report
 import ./scan { Workload, scan }
 import ./vote { vote }
@@ -29,11 +30,12 @@ type CoreCount = Int where 2 <= it <= 1 << 32
 data ScanOptions {
   cores: CoreCount = 8,       // how many cores to simulate
   faults: List<Text>,         // plant this fault
-  seed: u64 = 1,              // chooses the operations
+  plant: Count = 0,           // plant a random fault in this many cores
+  seed: u64 = 1,              // chooses the operations and the random faults
   chains: Positive = 1000,    // how many chains each core runs
   steps: Positive = 100_000,  // how many operations a chain has
   threads: Positive?,         // use at most this many real threads
-}
+} where plant <= cores, "--plant is above --cores"
 
 type TestWords = List<Text> where it.size > 0
 
@@ -77,7 +79,9 @@ fn make_cluster(size: CoreCount, faults: [Fault]) -> Cluster {
 }
 
 fn run_scan(options: ScanOptions) -> u8 {
-  cluster = make_cluster(options.cores, parse_faults(options.faults))
+  planted = random_faults(options.seed, options.cores, options.plant)
+  cluster = make_cluster(options.cores, parse_faults(options.faults) + planted)
+  for fault in planted { Console.print("Planted --fault {fault}") }
   if options.threads is some(threads) { cores.at_most(threads) }
 
   workload = Workload { seed: options.seed, chains: options.chains, steps: options.steps }

@@ -102,7 +102,9 @@ test "a wrong command line is refused" with scenarios {
       == refusal("--fault core=0,op=mul: it needs a core, an op and a bit to flip")
     expect run_command("replay mul:8") == refusal("mul:8 isn't OP:A:B, as in mul:0x8:0")
     expect run_command("replay").exit_code == 2
-    for option in ["--cores 1", "--chains 0", "--steps 0", "--threads 0", "--seed -1"] {
+    for option in [
+      "--cores 1", "--chains 0", "--steps 0", "--threads 0", "--seed -1", "--plant 9",
+    ] {
       expect run_command("scan {option}").exit_code == 2
     }
   })

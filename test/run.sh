@@ -18,6 +18,8 @@ expect_text() {
   grep -qF -- "$1" out || { echo "expected '$1', but got: $(cat out)"; exit 1; }
 }
 
+field() { sed -n "s/^  $1  *//p" out; }
+
 expect_exit 0 --help
 expect_text usage
 
@@ -33,4 +35,19 @@ mv out expected
 for threads in 1 2 3; do
   expect_exit 1 scan $faults --threads $threads
   diff expected out
+done
+
+# For each random fault, the finder has to name the planted core, op and bits, and its short test
+# has to fail again on that core.
+for seed in 1 2 3 4 5 6; do
+  expect_exit 1 scan --plant 1 --seed $seed --chains 300
+  fault=$(sed -n 's/^Planted --fault //p' out)
+  core=$(sed -n 's/^Suspect: core //p' out)
+  op=$(field operation | cut -d, -f1)
+  after=$(field operation | sed -n 's/.*right after /,after=/p')
+  found="core=$core,op=$op,$(field trigger),flip=$(field 'wrong bits')$after"
+  [ "$found" = "$fault" ] || { echo "seed $seed: planted $fault, but found $found"; exit 1; }
+
+  expect_exit 1 replay -f "$fault" $(field 'short test')
+  expect_text "Core $core gives"
 done
