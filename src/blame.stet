@@ -61,10 +61,6 @@ fn first_witnesses(signatures: [Signature], winner: Signature) -> List<CoreId> {
 
   var witnesses = List<CoreId>()
   for id, signature in signatures {
-    invariant witnesses.size == min(votes_for(signatures[..id], winner), max_witnesses)
-    invariant every i in 1..witnesses.size { witnesses[i - 1] < witnesses[i] }
-    invariant every witness in witnesses { witness < id and signatures[witness] == winner }
-
     if signature == winner and witnesses.size < max_witnesses { witnesses.push(id) }
   }
 

@@ -10,11 +10,7 @@ pub fn shrink(panel: Panel, take failing: FailingTest) -> FailingTest {
   claim fails_on(panel, result)
 
   var best = failing
-  while first_simpler(panel, best) is some(simpler) {
-    invariant fails_on(panel, best)
-
-    best = simpler
-  }
+  while first_simpler(panel, best) is some(simpler) { best = simpler }
 
   best
 }

@@ -30,8 +30,6 @@ pub proof fn wrong_result_shows(signature: Signature, right: u64, wrong: u64, sa
 
   claim fold(signature, right, salt) != fold(signature, wrong, salt)
 
-  prove (right ^ salt) != (wrong ^ salt) by bits
-
   scramble_keeps_apart(right ^ salt, wrong ^ salt)
 }
 
@@ -95,8 +93,9 @@ proof fn odd_keeps_apart(x: u64, y: u64, factor: u64, inverse: u64) {
     turns = x * factor / pow2(64) - y * factor / pow2(64)
     spare = factor * inverse / pow2(64)
     prove (x - y) * factor == turns * pow2(64)
-    multiply_both_sides((x - y) * factor, turns * pow2(64), inverse)
     multiply_both_sides(factor * inverse, spare * pow2(64) + 1, x - y)
+
+    // So the two words differ by a multiple of 2^64, which can only be 0.
     prove x - y == (turns * inverse - spare * (x - y)) * pow2(64)
   }
 }

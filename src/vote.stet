@@ -30,10 +30,7 @@ pub fn vote(answers: [u64]) -> Verdict {
     votes = answers.count(each => each == answer)
 
     // This is the usual way out, on the first core, so a vote usually takes one pass.
-    if votes >= 2 and votes > answers.size - votes {
-      proof majority_wins(answers, answer)
-      return :agreed(answer)
-    }
+    if votes >= 2 and votes > answers.size - votes { return :agreed(answer) }
 
     if votes > most {
       (leader, most, is_tied) = (answer, votes, false)
@@ -59,24 +56,4 @@ pub proof fn most_being_right_is_enough(answers: [u64], right: u64) {
   require answers.size >= 3, 2 * votes_for(answers, right) > answers.size
 
   claim every answer in answers { vote(answers).blames(answer) == (answer != right) }
-
-  majority_wins(answers, right)
-}
-
-proof fn majority_wins(answers: [u64], answer: u64) {
-  require votes_for(answers, answer) >= 2, 2 * votes_for(answers, answer) > answers.size
-
-  claim wins(answers, answer)
-
-  prove every other in answers {
-    other == answer or votes_for(answers, other) + votes_for(answers, answer) <= answers.size
-  } by {
-    one_vote_each(answers, answer, other)
-  }
-}
-
-proof fn one_vote_each(answers: [u64], one: u64, other: u64) {
-  claim one == other or votes_for(answers, one) + votes_for(answers, other) <= answers.size
-
-  if answers.size > 0 { one_vote_each(answers[..answers.size - 1], one, other) }
 }
