@@ -15,3 +15,20 @@
 4. A seed always produces the same operations and healthy signature, on any number of threads.
 5. One wrong result never goes unnoticed: it always changes the chain's signature.
 6. A run keeps only a few signatures, so a longer one takes no more memory.
+
+## Other rules
+- Chains, steps, cores and bits are numbered from 0. There are from 2 to 2^32 cores, and two can
+  show a disagreement but never blame anyone.
+- Each chain starts on reset cores, and has a vote of its own.
+- A scan's signature is the sum of each chain's winning signature, so it's the healthy one whenever
+  the winners were right. It isn't printed if any chain had no winner.
+- A scan that has both a blame and a chain with no winner exits with 1, and reports both.
+- A suspect's witnesses are the first four cores, or fewer, that won the first vote that it lost.
+- Only a suspect's first error is diagnosed, even if it has several faults.
+- A short test starts on reset cores, and only its last result counts. While shrinking, it fails if
+  the suspect loses a vote among itself and its witnesses. `replay` asks every core.
+- A triggering bit is one whose flip alone makes the short test pass.
+- If an error doesn't repeat outside its chain, the core is still named, but with no short test.
+- Faults that strike the same result flip each of their bits once. A fault can depend on b even in
+  an operation that ignores b.
+- Arithmetic wraps, and dividing by zero gives all ones.
