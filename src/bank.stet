@@ -5,7 +5,8 @@ must only panic explicitly
 import cpu/simd512
 import ./chain { Chain, register_count }
 import ./fault { Fault }
-import ./ops { Op }
+import ./model { answer_with, damage_by, final_signature, state_after }
+import ./ops { Op, Operation }
 import ./signature { Signature, fold }
 
 pub const lane_count = 8
@@ -13,13 +14,24 @@ pub const lane_count = 8
 type Row = [u64; lane_count]
 
 // The faults are filed by op, so that a step only looks at those that could strike it.
-pub type Bank { faults: [List<Fault>; Op.all.size] }
+pub type Bank { faults: [List<Fault>; Op.all.size], planted: ProofOnly<List<Fault>> }
+  claim every op: Op { @faults[Int(op)] == @planted.filter(fault => fault.op == op) }
 
-pub fn Bank.healthy() -> Bank { Bank { faults: [[]; Op.all.size] } }
+spec fn in_lane(faults: [Fault], lane: Int) -> [Fault] {
+  faults.filter(fault => fault.core % lane_count == lane)
+}
 
-pub fn Bank.plant(edit self, fault: Fault) { @faults[Int(fault.op)].push(fault) }
+pub spec fn Bank.faults_in(self, lane: Int) -> [Fault] { in_lane(@planted, lane) }
+
+pub fn Bank.healthy() -> Bank { Bank { faults: [[]; Op.all.size], planted: proof_only([]) } }
+
+pub fn Bank.plant(edit self, fault: Fault) {
+  @faults[Int(fault.op)].push(fault)
+  @planted = proof_only(@planted + [fault])
+}
 
 pub simd fn Bank.signatures(self, chain: Chain) -> [Signature; lane_count] {
+  claim every lane in 0..lane_count { result[lane] == final_signature(@faults_in(lane), chain) }
   claim never allocates
 
   simd512.enable()
@@ -28,6 +40,15 @@ pub simd fn Bank.signatures(self, chain: Chain) -> [Signature; lane_count] {
 
   var signatures: Row = [0; lane_count], previous: Op? = none
   for position in 0..chain.length {
+    invariant every lane in 0..lane_count {
+      state = state_after(@faults_in(lane), chain, position)
+      signatures[lane] == state.signature
+        and previous == state.previous
+        and every register in 0..register_count {
+          registers[register][lane] == state.registers[register]
+        }
+    }
+
     step = chain.step(position)
     a = registers[step.left]
     var b = copy registers[step.right]
@@ -36,6 +57,20 @@ pub simd fn Bank.signatures(self, chain: Chain) -> [Signature; lane_count] {
     var answers = compute(step.op, a, b)
     faults = @faults[Int(step.op)]
     if not faults.is_empty() { spoil(edit answers, faults, previous, a, b) }
+
+    prove every lane in 0..lane_count {
+      answers[lane] == answer_with(@faults_in(lane), previous, Operation {
+        op: step.op,
+        a: a[lane],
+        b: b[lane],
+      })
+    } by {
+      other_ops_do_no_damage(@planted, lane, previous, Operation {
+        op: step.op,
+        a: a[lane],
+        b: b[lane],
+      })
+    }
 
     registers[step.target] = answers
     for lane in 0..lane_count {
@@ -50,6 +85,8 @@ pub simd fn Bank.signatures(self, chain: Chain) -> [Signature; lane_count] {
 
 // Each arm names its op, so that it compiles to that op's vector instructions and nothing else.
 inline fn compute(op: Op, a: Row, b: Row) -> Row {
+  claim every lane in 0..lane_count { result[lane] == op.compute(a[lane], b[lane]) }
+
   match op {
     :add => in_each_lane(:add, a, b)
     :subtract => in_each_lane(:subtract, a, b)
@@ -73,11 +110,36 @@ inline fn in_each_lane(op: Op, a: Row, b: Row) -> Row {
 }
 
 inline fn spoil(edit answers: Row, faults: [Fault], previous: Op?, a: Row, b: Row) {
+  claim every lane in 0..lane_count {
+    answers[lane] == (old answers)[lane] ^ lane_damage(faults, lane, previous, a[lane], b[lane])
+  }
+
   var damage: Row = [0; lane_count]
-  for fault in faults {
+  for at, fault in faults {
+    invariant every lane in 0..lane_count {
+      damage[lane] == lane_damage(faults[..at], lane, previous, a[lane], b[lane])
+    }
+
     lane = fault.core % lane_count
     damage[lane] |= fault.damage(previous, a[lane], b[lane])
   }
 
   for lane in 0..lane_count { answers[lane] ^= damage[lane] }
+}
+
+// The bits that one op's faults spoil in a lane.
+spec fn lane_damage(faults: [Fault], lane: Int, previous: Op?, a: u64, b: u64) -> u64 {
+  last = faults.last() else return 0
+  earlier = lane_damage(faults[..faults.size - 1], lane, previous, a, b)
+  if last.core % lane_count == lane { earlier | last.damage(previous, a, b) } else { earlier }
+}
+
+proof fn other_ops_do_no_damage(planted: [Fault], lane: Int, previous: Op?, operation: Operation) {
+  claim damage_by(in_lane(planted, lane), previous, operation) == lane_damage(
+    planted.filter(fault => fault.op == operation.op),
+    lane,
+    previous,
+    operation.a,
+    operation.b,
+  )
 }

@@ -3,6 +3,7 @@ import ./bank { Bank, lane_count }
 import ./chain { Chain }
 import ./core { Core }
 import ./fault { CoreId, Fault }
+import ./model { final_signature }
 import ./signature { Signature }
 
 // As in Core, the faults are private, so that the finder can't look them up.
@@ -11,12 +12,37 @@ pub type Cluster {
   faults: Map<CoreId, List<Fault>>,
   faulty_banks: Map<Int, Bank>,
 }
+  // Each core has the same faults in its lane of a bank as when it runs alone.
+  claim every id: CoreId { lane_faults(@faulty_banks, id) == core_faults(@faults, id) }
+
+spec fn core_faults(by_core: Map<CoreId, List<Fault>>, id: CoreId) -> [Fault] {
+  if by_core.get(id) is some(faults) { faults } else { [] }
+}
+
+spec fn lane_faults(banks: Map<Int, Bank>, id: CoreId) -> [Fault] {
+  if banks.get(id / lane_count) is some(bank) { bank.faults_in(id % lane_count) } else { [] }
+}
+
+pub spec fn Cluster.faults_of(self, id: CoreId) -> [Fault] { core_faults(@faults, id) }
 
 pub type NoSuchCore { pub core: CoreId }
 
 pub fn Cluster.new(size: Size, faults: [Fault]) -> Cluster {
+  claim fails == faults.any(fault => fault.core >= size)
+  claim if succeeds {
+    result.size == size and every id: CoreId {
+      result.faults_of(id) == faults.filter(fault => fault.core == id)
+    }
+  }
+
   var by_core = Map<CoreId, List<Fault>>(), faulty_banks = Map<Int, Bank>()
-  for fault in faults {
+  for at, fault in faults {
+    invariant every id: CoreId {
+      core_faults(by_core, id) == faults[..at].filter(each => each.core == id)
+    }
+
+    invariant every id: CoreId { lane_faults(faulty_banks, id) == core_faults(by_core, id) }
+
     if fault.core >= size { fail NoSuchCore { core: fault.core } }
     by_core.get_or_insert(fault.core, []).push(fault)
     faulty_banks.get_or_insert(fault.core / lane_count, Bank.healthy()).plant(fault)
@@ -28,14 +54,23 @@ pub fn Cluster.new(size: Size, faults: [Fault]) -> Cluster {
 // Returns that core as it is after a reset.
 pub fn Cluster.core(self, id: CoreId) -> Core {
   require id < @size
+  claim result.planted() == @faults_of(id) and result.last_op() is none
 
   if @faults.get(id) is some(faults) { Core(faults) } else { Core.healthy() }
 }
 
 // Runs the chain on every core, and returns the signature that each ends with.
 pub fn Cluster.signatures(self, chain: Chain) -> List<Signature> {
+  claim result.size == @size
+  claim every id in 0..@size { result[id] == final_signature(@faults_of(id), chain) }
+
   var signatures = List<Signature>()
   for number in 0..@size.ceil_div(lane_count) {
+    invariant signatures.size == number * lane_count
+    invariant every id in 0..signatures.size {
+      signatures[id] == final_signature(@faults_of(id), chain)
+    }
+
     signatures.extend(
       if @faulty_banks.get(number) is some(bank) {
         bank.signatures(chain)

@@ -1,19 +1,29 @@
 // One simulated core, doing one operation at a time.
 import ./chain { Chain, Count, Registers }
 import ./fault { Fault }
+import ./model { State, answer_with, damage_by, state_after }
 import ./ops { Op, Operation }
 import ./signature { Signature, fold }
 
 // The fields are private, so that the finder can only learn of a fault by running into it.
 pub type Core { faults: List<Fault>, previous: Op? = none }
 
+// Only claims can look at these.
+pub spec fn Core.planted(self) -> [Fault] { @faults }
+pub spec fn Core.last_op(self) -> Op? { @previous }
+
 pub fn Core.new(take faults: List<Fault>) -> Core { Core { faults } }
 
 pub fn Core.healthy() -> Core { Core([]) }
 
 pub fn Core.execute(edit self, operation: Operation) -> u64 {
+  claim result == answer_with(@faults, old @previous, operation)
+  claim @previous == operation.op and @faults == old @faults
+
   var damage: u64 = 0
-  for fault in @faults {
+  for at, fault in @faults {
+    invariant damage == damage_by(@faults[..at], @previous, operation)
+
     if fault.op == operation.op { damage |= fault.damage(@previous, operation.a, operation.b) }
   }
 
@@ -38,8 +48,18 @@ pub type Run {
   pub readonly position: Count = 0,
   pub readonly signature: Signature = 0,
 }
+  // However it was stopped and resumed, it's where the model is after as many steps.
+  claim State { registers: @registers, previous: @core.previous, signature: @signature }
+    == state_after(@core.faults, @chain, @position)
+
+pub spec fn Run.is_of(self, faults: [Fault], chain: Chain) -> Bool {
+  @core.faults == faults and @chain == chain
+}
 
 pub fn Run.new(take core: Core, chain: Chain) -> Run {
+  proved require core.last_op() is none
+  claim result.is_of(core.planted(), chain) and result.position == 0
+
   Run { core, chain, registers: chain.first_registers() }
 }
 
@@ -57,6 +77,7 @@ pub fn Run.step(edit self) -> (Operation, u64) {
 // Returns the checkpoint after `position` steps.
 pub fn Run.resumed_to(self, position: Count) -> Run {
   require @position <= position
+  claim result.is_of(@core.faults, @chain) and result.position == position
 
   var later = self
   while later.position < position { _ = later.step() }
