@@ -25,6 +25,11 @@ spec fn lane_faults(banks: Map<Int, Bank>, id: CoreId) -> [Fault] {
 
 pub spec fn Cluster.faults_of(self, id: CoreId) -> [Fault] { core_faults(@faults, id) }
 
+// The signature that this core ends with when it runs the chain alone.
+pub spec fn Cluster.signature_of(self, id: CoreId, chain: Chain) -> Signature {
+  final_signature(@faults_of(id), chain)
+}
+
 pub type NoSuchCore { pub core: CoreId }
 
 pub fn Cluster.new(size: Size, faults: [Fault]) -> Cluster {
@@ -62,14 +67,12 @@ pub fn Cluster.core(self, id: CoreId) -> Core {
 // Runs the chain on every core, and returns the signature that each ends with.
 pub fn Cluster.signatures(self, chain: Chain) -> List<Signature> {
   claim result.size == @size
-  claim every id in 0..@size { result[id] == final_signature(@faults_of(id), chain) }
+  claim every id in 0..@size { result[id] == @signature_of(id, chain) }
 
   var signatures = List<Signature>()
   for number in 0..@size.ceil_div(lane_count) {
     invariant signatures.size == number * lane_count
-    invariant every id in 0..signatures.size {
-      signatures[id] == final_signature(@faults_of(id), chain)
-    }
+    invariant every id in 0..signatures.size { signatures[id] == @signature_of(id, chain) }
 
     signatures.extend(
       if @faulty_banks.get(number) is some(bank) {

@@ -40,3 +40,5 @@ pub spec fn state_after(faults: [Fault], chain: Chain, steps: Int) -> State {
 pub spec fn final_signature(faults: [Fault], chain: Chain) -> Signature {
   state_after(faults, chain, chain.length).signature
 }
+
+pub spec fn healthy_signature(chain: Chain) -> Signature { final_signature([], chain) }

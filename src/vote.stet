@@ -13,6 +13,15 @@ pub spec fn wins(answers: [u64], answer: u64) -> Bool {
   }
 }
 
+pub spec fn winner_of(answers: [u64]) -> u64? {
+  claim if result is some(winner) { wins(answers, winner) }
+  claim every answer: u64 {
+    if wins(answers, answer) { result == answer }
+  }
+
+  answers.first_where(answer => wins(answers, answer))
+}
+
 pub fn vote(answers: [u64]) -> Verdict {
   claim if result is :agreed(winner) { wins(answers, winner) }
   claim if result is :split {
