@@ -12,7 +12,8 @@ import ./fault { Fault }
 import ./ops { Operation }
 import ./planting { random_faults }
 import ./report
-import ./scan { Workload, scan }
+import ./scan { scan }
+import ./tally { Workload }
 import ./vote { vote }
 
 // Finds a simulated core that quietly miscalculates.

@@ -3,8 +3,8 @@ import ./chain { Count }
 import ./diagnose { Diagnosis }
 import ./fault { CoreId }
 import ./ops { Operation }
-import ./scan { Suspect, Tally, Workload }
 import ./signature { Signature }
+import ./tally { Suspect, Tally, Workload }
 import ./trigger { bit_ranges }
 import ./vote { Verdict }
 

@@ -1,5 +1,8 @@
+import ./chain { Chain }
 import ./core { Core, Run }
 import ./helpers { cluster_with }
+import ./signature { Signature }
+import ./tally { Splits }
 
 fn final_signature(core: Core, chain: Chain) -> Signature {
   Run(core, chain).resumed_to(chain.length).signature
