@@ -1,8 +1,12 @@
 // Compares the cores on all of a seed's chains, which the threads share out.
 import parallel
-import ./chain { Count }
+import ./blame { all_signatures, most_are_right, right_majority_wins }
+import ./chain { Chain, Count }
 import ./cluster { Cluster }
+import ./fault { CoreId }
+import ./model { healthy_signature }
 import ./tally { Tally, Workload }
+import ./vote { votes_for }
 
 // This is fixed, so that the work is divided in the same way on every machine.
 const part_count = 256
@@ -30,4 +34,74 @@ fn part_start(chains: Count, part: Count) -> Count {
   require part <= part_count
 
   chains / part_count * part + min(part, chains % part_count)
+}
+
+// While most cores are right on every chain, the suspects are just the cores that were ever wrong,
+// no vote is split, and the signature is one that depends on the workload alone.
+pub proof fn right_majorities_decide(cluster: Cluster, workload: Workload, tally: Tally) {
+  require tally.covers(cluster, workload, 0, workload.chains)
+  require every number in 0..workload.chains { most_are_right(cluster, workload.chain(number)) }
+
+  claim every id in 0..cluster.size {
+    tally.suspects.has(id) == any number in 0..workload.chains {
+      cluster.signature_of(id, workload.chain(number)) != healthy_signature(workload.chain(number))
+    }
+  }
+
+  claim tally.splits is none
+  claim tally.signature
+    == range_list(0, workload.chains).sum(number => healthy_signature(workload.chain(number)))
+      % pow2(64)
+
+  prove every number in 0..workload.chains {
+    tally.stretch.job.winner(number) == healthy_signature(workload.chain(number))
+  } by {
+    right_majority_wins(cluster, workload.chain(number))
+  }
+}
+
+pub spec fn sound_count(cluster: Cluster) -> Int {
+  range_list(0, cluster.size).count(id => cluster.faults_of(id).is_empty())
+}
+
+// While most cores have no fault, none of those is ever named, whatever the rest do.
+pub proof fn sound_cores_are_safe(cluster: Cluster, workload: Workload, tally: Tally) {
+  require tally.covers(cluster, workload, 0, workload.chains)
+  require 2 * sound_count(cluster) > cluster.size
+
+  claim every id, _ in tally.suspects { id < cluster.size and not cluster.faults_of(id).is_empty() }
+
+  prove every id, suspect in tally.suspects {
+    suspect.first.holds_in(cluster) and suspect.first.suspect == id
+  }
+
+  prove every id, _ in tally.suspects { id < cluster.size and cluster.size >= 3 }
+
+  if cluster.size >= 3 {
+    prove every number in 0..workload.chains {
+      most_are_right(cluster, workload.chain(number))
+    } by {
+      sound_cores_are_right(cluster, workload.chain(number))
+    }
+
+    right_majorities_decide(cluster, workload, tally)
+  }
+}
+
+proof fn sound_cores_are_right(cluster: Cluster, chain: Chain) {
+  claim sound_count(cluster) <= votes_for(all_signatures(cluster, chain), healthy_signature(chain))
+
+  signatures = all_signatures(cluster, chain)
+  prove every n in 0..=cluster.size {
+    range_list(0, n).count(id => cluster.faults_of(id).is_empty())
+      <= votes_for(signatures[..n], healthy_signature(chain))
+  }
+}
+
+// However the chains were shared out, there's only one tally that they can add up to.
+pub proof fn tally_is_unique(one: Tally, other: Tally) {
+  require identical(one.stretch, other.stretch)
+
+  claim one.signature == other.signature and one.splits == other.splits
+  claim every id: CoreId { one.suspects.get(id) == other.suspects.get(id) }
 }
