@@ -74,6 +74,43 @@ test "a tie is reported, and blames nobody" with scenarios {
   })
 }
 
+// Where both faults strike, the three cores give three signatures.
+const two_of_three =
+  "--cores 3 -f core=1,op=mul,a0-5=1,flip=0 -f core=2,op=add,a0-3=1,b0-3=0,flip=7"
+
+test "a scan with both a blame and a tie reports both, and exits with 1" with scenarios {
+  with_tool(() => {
+    expect run_command("{small_scan} {two_of_three}") == CommandResult {
+      exit_code: 1,
+      stdout: """
+        3 cores each ran 40 chains of 500 operations, from seed 1.
+        The cores disagreed with no winner on 13 chains, first on chain 0. Nobody is blamed for that.
+
+        Suspect: core 1
+          outvoted     on 20 chains
+          witnesses    cores 0, 2
+          first error  chain 1, step 88
+          operation    mul
+          trigger      a0-5=1
+          wrong bits   0
+          short test   mul:0x3f:0x0
+          its result   0x1, against the witnesses' 0x0
+
+        Suspect: core 2
+          outvoted     on 4 chains
+          witnesses    cores 0, 1
+          first error  chain 5, step 258
+          operation    add
+          trigger      a0-3=1,b0-3=0
+          wrong bits   7
+          short test   add:0xf:0x0
+          its result   0x8f, against the witnesses' 0xf
+
+        """,
+    }
+  })
+}
+
 test "the short tests fail again when they're replayed" with scenarios {
   with_tool(() => {
     expect run_command("replay {two_faults} div:0x0:0x0 copy:0x0:0x0")

@@ -1,5 +1,6 @@
-import ./chain { Chain }
+import sim
 import ./core { Core, Run }
+import ./fault { Fault }
 import ./helpers { cluster_with }
 import ./signature { Signature }
 import ./tally { Splits }
@@ -40,4 +41,43 @@ test "two cores only show which chains they differ on" {
   expect pair.suspects.is_empty()
   expect pair.splits
     == Splits { first_chain: suspect.first.chain.number, count: suspect.chains_lost }
+}
+
+// The plain vote: the cores of the largest group, unless it's a lone core or there's a tie.
+fn winning_cores(signatures: [Signature]) -> List<Int> {
+  group_sizes = signatures.map(signature => signatures.count(other => other == signature))
+  largest = group_sizes.max() else 0
+  ids = List.filled_by(signatures.size, id => id).filter(id => group_sizes[id] == largest)
+  if largest >= 2 and ids.size == largest { ids } else { [] }
+}
+
+// Cores draw from so few faults that twins, ties and wrong winners all come up.
+fn overlapping_faults(core_count: Size) -> List<Text> {
+  List.filled_by(Sim.below(2 * core_count), _ => {
+    "core={Sim.below(core_count)},op={sim.one_of(["add", "xor"])},a0=1,flip={Sim.below(2)}"
+  })
+}
+
+test "blames and ties together match a plain vote on each chain" (seed: u64) {
+  size = 2 + Sim.below(8)
+  cluster = Cluster(size, overlapping_faults(size).map(text => Fault.parse(text)))
+  workload = Workload { seed, chains: Sim.below(600), steps: 8 }
+  tally = scan(cluster, workload)
+
+  winners = List.filled_by(workload.chains, number => {
+    chain = Chain(seed, number, workload.steps)
+    winning_cores(List.filled_by(size, id => final_signature(cluster.core(id), chain)))
+  })
+
+  expect tally.splits?.first_chain == winners.find_where(ids => ids.is_empty())
+  expect (tally.splits?.count else 0) == winners.count(ids => ids.is_empty())
+  for id in 0..size {
+    losses = winners.map(ids => not ids.is_empty() and not ids.has(id))
+    suspect = tally.suspects.get(id)
+    expect suspect?.first.chain.number == losses.find(true)
+    expect (suspect?.chains_lost else 0) == losses.count(has_lost => has_lost)
+    if suspect is some(found) {
+      expect found.first.witnesses == winners[found.first.chain.number].first_items(4)
+    }
+  }
 }
