@@ -65,6 +65,8 @@ pub fn Run.new(take core: Core, chain: Chain) -> Run {
 
 // Does the next step, and returns its operation and this core's answer.
 pub fn Run.step(edit self) -> (Operation, u64) {
+  claim never allocates
+
   step = @chain.step(@position)
   operation = step.operation(@registers)
   answer = @core.execute(operation)

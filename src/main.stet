@@ -86,7 +86,7 @@ fn run_scan(options: ScanOptions) -> u8 {
   if options.threads is some(threads) { cores.at_most(threads) }
 
   workload = Workload { seed: options.seed, chains: options.chains, steps: options.steps }
-  tally = scan(cluster, workload)
+  tally = scan(cluster, workload, cores.count())
   Console.print(report.workload_line(cluster.size, workload))
   Console.print(report.outcome_line(tally))
 

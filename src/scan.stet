@@ -8,20 +8,21 @@ import ./model { healthy_signature }
 import ./tally { Tally, Workload }
 import ./vote { votes_for }
 
-// This is fixed, so that the work is divided in the same way on every machine.
-const part_count = 256
+pub type ThreadCount = Int where 1 <= it <= 256
 
-pub fn scan(cluster: Cluster, workload: Workload) -> Tally {
+// `threads` only affects how the work is cut up. The tally is the same for any number.
+pub fn scan(cluster: Cluster, workload: Workload, threads: ThreadCount) -> Tally {
   claim result.covers(cluster, workload, 0, workload.chains)
 
-  chains = workload.chains
-  parts = parallel.filled_by(part_count, part => {
-    Tally.of(cluster, workload, part_start(chains, part), part_start(chains, part + 1))
+  count = part_count(cluster.size, threads)
+  parts = parallel.filled_by(count, part => {
+    start = part_start(workload.chains, count, part)
+    Tally.of(cluster, workload, start, part_start(workload.chains, count, part + 1))
   })
 
   var tally = Tally.of(cluster, workload, 0, 0)
   for done, part in parts {
-    invariant tally.covers(cluster, workload, 0, part_start(chains, done))
+    invariant tally.covers(cluster, workload, 0, part_start(workload.chains, count, done))
 
     tally.append(part)
   }
@@ -29,11 +30,20 @@ pub fn scan(cluster: Cluster, workload: Workload) -> Tally {
   tally
 }
 
-// The first parts each take one of the chains that are left over.
-fn part_start(chains: Count, part: Count) -> Count {
-  require part <= part_count
+// Many parts keep every thread busy to the end. But each part's tally is kept until then, and may
+// name nearly every core, so a large cluster gets only a few parts for each thread.
+fn part_count(core_count: Size, threads: ThreadCount) -> Int {
+  claim result >= threads
+  claim result <= 4 * threads or result * core_count <= 16_384
 
-  chains / part_count * part + min(part, chains % part_count)
+  max(4 * threads, 16_384 / max(core_count, 64))
+}
+
+// The first parts each take one of the chains that are left over.
+fn part_start(chains: Count, count: Int, part: Count) -> Count {
+  require 0 < count, part <= count
+
+  chains / count * part + min(part, chains % count)
 }
 
 // While most cores are right on every chain, the suspects are just the cores that were ever wrong,
@@ -104,4 +114,31 @@ pub proof fn tally_is_unique(one: Tally, other: Tally) {
 
   claim one.signature == other.signature and one.splits == other.splits
   claim every id: CoreId { one.suspects.get(id) == other.suspects.get(id) }
+}
+
+pub proof fn threads_change_nothing(
+  cluster: Cluster,
+  workload: Workload,
+  few: ThreadCount,
+  many: ThreadCount,
+) {
+  spec one = scan(cluster, workload, few)
+  spec other = scan(cluster, workload, many)
+  claim one.signature == other.signature and one.splits == other.splits
+  claim every id: CoreId { one.suspects.get(id) == other.suspects.get(id) }
+
+  tally_is_unique(one, other)
+}
+
+// However many chains it covers, a tally has at most one suspect for each core, with four
+// witnesses.
+pub proof fn tally_is_small(tally: Tally) {
+  claim tally.suspects.size <= tally.stretch.job.cluster.size
+  claim every _, suspect in tally.suspects { suspect.first.witnesses.size <= 4 }
+
+  prove every id, suspect in tally.suspects {
+    suspect.first.holds_in(tally.stretch.job.cluster) and suspect.first.suspect == id
+  }
+
+  pigeonhole_in_range(tally.suspects.keys(), id => id, 0, tally.stretch.job.cluster.size)
 }

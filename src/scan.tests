@@ -13,7 +13,7 @@ fn final_signature(core: Core, chain: Chain) -> Signature {
 test "a scan matches going through the chains one at a time" (seed: u64) {
   cluster = cluster_with(5, ["core=1,op=add,a0-2=1,flip=9", "core=4,op=copy,b7-9=0,flip=63"])
   workload = Workload { seed, chains: each(0, 1, 300), steps: 12 }
-  tally = scan(cluster, workload)
+  tally = scan(cluster, workload, 4)
 
   chains = List.filled_by(workload.chains, number => Chain(seed, number, workload.steps))
   var healthy: Signature = 0
@@ -35,8 +35,8 @@ test "a scan matches going through the chains one at a time" (seed: u64) {
 test "two cores only show which chains they differ on" {
   fault = "core=1,op=add,a0-2=1,flip=9"
   workload = Workload { seed: 1, chains: 300, steps: 12 }
-  pair = scan(cluster_with(2, [fault]), workload)
-  suspect = scan(cluster_with(3, [fault]), workload).suspects[1]
+  pair = scan(cluster_with(2, [fault]), workload, 4)
+  suspect = scan(cluster_with(3, [fault]), workload, 4).suspects[1]
 
   expect pair.suspects.is_empty()
   expect pair.splits
@@ -62,7 +62,7 @@ test "blames and ties together match a plain vote on each chain" (seed: u64) {
   size = 2 + Sim.below(8)
   cluster = Cluster(size, overlapping_faults(size).map(text => Fault.parse(text)))
   workload = Workload { seed, chains: Sim.below(600), steps: 8 }
-  tally = scan(cluster, workload)
+  tally = scan(cluster, workload, 1 + Sim.below(256))
 
   winners = List.filled_by(workload.chains, number => {
     chain = Chain(seed, number, workload.steps)

@@ -1,0 +1,46 @@
+// Each test gives a short run and a long one the same memory, and fails if either goes over it.
+import tasks
+import ./blame { compare }
+import ./chain { Chain }
+import ./cluster { Cluster }
+import ./diagnose { diagnose }
+import ./fault { Fault }
+import ./helpers { cluster_with }
+import ./scan { scan }
+import ./tally { Workload }
+import ./ops { Op }
+
+fn kilobytes(count: Int) -> tasks.Limits { tasks.Limits { memory: count * 1024 } }
+
+test "more chains take no more memory, though many are blamed or tied" {
+  workload = Workload { seed: 1, chains: each(256, 30_000), steps: 4 }
+  cluster = cluster_with(3, ["core=1,op=add,flip=0", "core=2,op=xor,flip=0"])
+  tally = tasks.isolated(limits: kilobytes(200), () => scan(cluster, workload, 1))
+  expect tally.suspects.size == 2
+  expect tally.splits is not none
+}
+
+// Each of 256 parts used to keep its own evidence against every suspect.
+test "more chains take no more memory when there are many suspects" {
+  workload = Workload { seed: 1, chains: each(4, 256), steps: 2 }
+  faults = List.filled_by(2000, core => {
+    Op.all.map(op => Fault.parse("core={core},op={op.mnemonic},flip=0"))
+  })
+
+  cluster = Cluster(4096, faults.join([]))
+  expect tasks.isolated(limits: kilobytes(3000), () => scan(cluster, workload, 1).suspects.size)
+    == 2000
+}
+
+test "a longer chain takes no more memory to run, or to diagnose near its end" {
+  (steps, trigger, first_error) =
+    each((30, "a0=1", 17), (130_000, "a0-7=1,a11=0,a12=1,b0=0,b1=1,b2=0,b9=1", 124_539))
+
+  cluster = cluster_with(3, ["core=1,op=mul,{trigger},flip=0"])
+  step = tasks.isolated(limits: kilobytes(32), () => {
+    blame = try compare(cluster, Chain(1, 0, steps)).blames.first()
+    diagnose(cluster, blame)?.step
+  })
+
+  expect step == first_error
+}
