@@ -1,7 +1,7 @@
 // Gives one chain to every core, and blames those that the others outvote.
 import ./chain { Chain }
 import ./cluster { Cluster }
-import ./fault { CoreId }
+import ./fault { CoreId, Fault }
 import ./model { healthy_signature }
 import ./signature { Signature }
 import ./vote { Verdict, vote, votes_for, winner_of }
@@ -54,6 +54,10 @@ pub spec fn Blame.holds_in(self, cluster: Cluster) -> Bool {
     and is_outvoted(cluster, @chain, @suspect)
     and winner_of(signatures) is some(winner)
     and @witnesses == cores_giving(signatures, winner).first_items(max_witnesses)
+}
+
+pub spec fn Blame.witness_faults(self, cluster: Cluster, at: Int) -> [Fault] {
+  if @witnesses.get(at) is some(id) { cluster.faults_of(id) } else { [] }
 }
 
 spec fn cores_giving(signatures: [Signature], signature: Signature) -> [Int] {
