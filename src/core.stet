@@ -1,7 +1,7 @@
 // One simulated core, doing one operation at a time.
 import ./chain { Chain, Count, Registers }
 import ./fault { Fault }
-import ./model { State, answer_with, damage_by, state_after }
+import ./model { State, answer_with, damage_by, operation_at, result_at, state_after }
 import ./ops { Op, Operation }
 import ./signature { Signature, fold }
 
@@ -31,9 +31,17 @@ pub fn Core.execute(edit self, operation: Operation) -> u64 {
   operation.op.compute(operation.a, operation.b) ^ damage
 }
 
+// What the model says that this core gives for a short test's last operation.
+pub spec fn Core.last_result(self, test: [Operation]) -> u64 {
+  last = test.last() else return 0
+  previous: Op? = if test.size > 1 { test[test.size - 2].op } else { @previous }
+  answer_with(@faults, previous, last)
+}
+
 // Runs a short test, and returns its last result. Any earlier operations only set the scene.
 pub fn Core.answer_to(self, test: [Operation]) -> u64 {
   require test.size > 0
+  claim result == @last_result(test)
 
   var core = copy self
   for operation in test[..test.size - 1] { _ = core.execute(operation) }
@@ -65,6 +73,9 @@ pub fn Run.new(take core: Core, chain: Chain) -> Run {
 
 // Does the next step, and returns its operation and this core's answer.
 pub fn Run.step(edit self) -> (Operation, u64) {
+  claim result.0 == operation_at(@core.faults, @chain, old @position)
+  claim result.1 == result_at(@core.faults, @chain, old @position)
+  claim @is_of(old @core.faults, old @chain) and @position == old @position + 1
   claim never allocates
 
   step = @chain.step(@position)

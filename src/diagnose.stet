@@ -1,12 +1,14 @@
 // Turns a blame into a short test: bisect, cut out the failing step, and shrink it.
 import ./bisect { first_wrong_step }
 import ./blame { Blame }
-import ./chain { Count }
+import ./chain { Chain, Count }
 import ./cluster { Cluster }
-import ./core { Run }
+import ./core { Core, Run }
+import ./fault { Fault }
+import ./model { agree_for, never_coincide, operation_at, result_at, same_results_same_state }
 import ./ops { Operation }
 import ./shrink { shrink, triggering_bits }
-import ./trial { FailingTest, Panel, fails_on }
+import ./trial { FailingTest, Panel, fails_on, unanimous_witnesses_win }
 import ./trigger { Trigger }
 
 // A fault may depend on what the core did just before, so the test starts with this many steps.
@@ -14,20 +16,110 @@ const excerpt_size = 8
 
 pub data Diagnosis { step: Count, test: FailingTest, trigger: Trigger }
 
+// The first witness's signature never matches the suspect's, or another witness's, by coincidence.
+pub spec fn has_no_coincidence(cluster: Cluster, blame: Blame) -> Bool {
+  first = blame.witness_faults(cluster, 0)
+  never_coincide(cluster.faults_of(blame.suspect), first, blame.chain)
+    and every at in 0..blame.witnesses.size {
+      never_coincide(blame.witness_faults(cluster, at), first, blame.chain)
+    }
+}
+
+pub spec fn is_first_difference(cluster: Cluster, blame: Blame, step: Count) -> Bool {
+  (suspect, witness) = (cluster.faults_of(blame.suspect), blame.witness_faults(cluster, 0))
+  step < blame.chain.length
+    and agree_for(suspect, witness, blame.chain, step)
+    and result_at(suspect, blame.chain, step) != result_at(witness, blame.chain, step)
+}
+
 // Returns none if the step that bisecting finds doesn't fail when it's cut out. With the faults
 // that can be planted, that takes two different runs with the same signature.
 pub fn diagnose(cluster: Cluster, blame: Blame) -> Diagnosis? {
   claim if result is some(diagnosis) { fails_on(Panel(cluster, blame), diagnosis.test) }
 
+  // There is a test, and the step is the first whose result differs from the witnesses'.
+  claim if blame.holds_in(cluster) and has_no_coincidence(cluster, blame) {
+    result is some(diagnosis) and is_first_difference(cluster, blame, diagnosis.step)
+  }
+
   step = first_wrong_step(cluster, blame)
   panel = Panel(cluster, blame)
-  test = shrink(panel, try panel.try_test(excerpt_ending_at(step, Run(panel.suspect, blame.chain))))
+  excerpt = excerpt_ending_at(step, panel.suspect, blame.chain)
+  prove if blame.holds_in(cluster) and has_no_coincidence(cluster, blame) {
+    panel.outvotes_suspect(excerpt)
+  } by {
+    excerpt_fails(cluster, blame, panel, step, excerpt)
+  }
+
+  test = shrink(panel, try panel.try_test(excerpt))
   Diagnosis { step, test, trigger: triggering_bits(panel, test) }
 }
 
 // No operations were kept, so this runs the chain again to see their operands.
-fn excerpt_ending_at(step: Count, start: Run) -> List<Operation> {
-  var run = start.resumed_to(max(step + 1 - excerpt_size, 0)), excerpt = List<Operation>()
-  while run.position <= step { excerpt.push(run.step().0) }
+fn excerpt_ending_at(step: Count, core: Core, chain: Chain) -> List<Operation> {
+  proved require core.last_op() is none
+  claim ends_at(result, core.planted(), chain, step)
+
+  start = max(step + 1 - excerpt_size, 0)
+  var run = Run(core, chain).resumed_to(start), excerpt = List<Operation>()
+  while run.position <= step {
+    invariant run.is_of(core.planted(), chain) and run.position == start + excerpt.size <= step + 1
+    invariant every at, operation in excerpt {
+      operation == operation_at(core.planted(), chain, start + at)
+    }
+
+    excerpt.push(run.step().0)
+  }
+
   excerpt
+}
+
+// The excerpt ends with that step's operation, and the op before it is the chain's too.
+spec fn ends_at(excerpt: [Operation], faults: [Fault], chain: Chain, step: Count) -> Bool {
+  excerpt.last() == operation_at(faults, chain, step)
+    and if step == 0 {
+      excerpt.size == 1
+    } else {
+      excerpt.size > 1 and excerpt[excerpt.size - 2].op == chain.step(step - 1).op
+    }
+}
+
+// A core that had the suspect's results until then gives the result that it gave in the chain.
+proof fn excerpt_repeats(
+  core: Core,
+  suspect: [Fault],
+  chain: Chain,
+  step: Count,
+  excerpt: [Operation],
+) {
+  require core.last_op() is none, ends_at(excerpt, suspect, chain, step)
+  require agree_for(suspect, core.planted(), chain, step)
+
+  claim core.last_result(excerpt) == result_at(core.planted(), chain, step)
+
+  same_results_same_state(suspect, core.planted(), chain, step)
+}
+
+proof fn excerpt_fails(
+  cluster: Cluster,
+  blame: Blame,
+  panel: Panel,
+  step: Count,
+  excerpt: [Operation],
+) {
+  require blame.holds_in(cluster), has_no_coincidence(cluster, blame), panel.is_for(cluster, blame)
+  require is_first_difference(cluster, blame, step)
+  require ends_at(excerpt, cluster.faults_of(blame.suspect), blame.chain, step)
+
+  claim panel.outvotes_suspect(excerpt)
+
+  (suspect, first) = (cluster.faults_of(blame.suspect), blame.witness_faults(cluster, 0))
+  answer = result_at(first, blame.chain, step)
+  excerpt_repeats(panel.suspect, suspect, blame.chain, step, excerpt)
+  prove every at, core in panel.witnesses { core.last_result(excerpt) == answer } by {
+    prove agree_for(blame.witness_faults(cluster, at), first, blame.chain, blame.chain.length)
+    excerpt_repeats(core, suspect, blame.chain, step, excerpt)
+  }
+
+  unanimous_witnesses_win(panel, excerpt, answer)
 }

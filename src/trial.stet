@@ -3,12 +3,37 @@ import ./blame { Blame }
 import ./cluster { Cluster }
 import ./core { Core }
 import ./ops { Operation }
-import ./vote { Verdict, vote }
+import ./vote { Verdict, vote, winner_of }
 
 // The cores, as they are after a reset.
 pub data Panel { suspect: Core, witnesses: List<Core> }
 
+pub spec fn Panel.is_for(self, cluster: Cluster, blame: Blame) -> Bool {
+  @suspect.planted() == cluster.faults_of(blame.suspect)
+    and @suspect.last_op() is none
+    and @witnesses.size == blame.witnesses.size
+    and every at, witness in @witnesses {
+      witness.planted() == blame.witness_faults(cluster, at) and witness.last_op() is none
+    }
+}
+
+spec fn Panel.winner(self, operations: [Operation]) -> u64? {
+  winner_of(
+    @witnesses.map(core => core.last_result(operations)) + [@suspect.last_result(operations)]
+  )
+}
+
+pub spec fn Panel.outvotes_suspect(self, operations: [Operation]) -> Bool {
+  @winner(operations) is some(winner) and winner != @suspect.last_result(operations)
+}
+
+pub spec fn Panel.upholds_suspect(self, operations: [Operation]) -> Bool {
+  @winner(operations) == @suspect.last_result(operations)
+}
+
 pub fn Panel.new(cluster: Cluster, blame: Blame) -> Panel {
+  claim result.is_for(cluster, blame)
+
   Panel {
     suspect: cluster.core(blame.suspect),
     witnesses: blame.witnesses.map(id => cluster.core(id)),
@@ -36,6 +61,7 @@ pub fn Panel.try_test(self, operations: [Operation]) -> FailingTest? {
   require operations.size > 0
 
   claim if result is some(test) { test.operations == operations and fails_on(self, test) }
+  claim (result is not none) == @outvotes_suspect(operations)
 
   suspect_answer = @suspect.answer_to(operations)
   :agreed(agreed_answer) = @vote_on(operations, suspect_answer) else return none
@@ -45,12 +71,26 @@ pub fn Panel.try_test(self, operations: [Operation]) -> FailingTest? {
 
 // Whether the suspect's answer wins. If the vote is split, a test neither passes nor fails.
 pub fn Panel.passes(self, operations: [Operation]) -> Bool {
+  claim result == @upholds_suspect(operations)
+
   suspect_answer = @suspect.answer_to(operations)
   @vote_on(operations, suspect_answer) == :agreed(suspect_answer)
 }
 
 fn Panel.vote_on(self, operations: [Operation], suspect_answer: u64) -> Verdict {
+  proved require suspect_answer == @suspect.last_result(operations)
+  claim @winner(operations) == if result is :agreed(winner) { winner } else { none }
+
   var answers = @witnesses.map(core => core.answer_to(operations))
   answers.push(suspect_answer)
   vote(answers)
+}
+
+// Witnesses who all give one answer carry the vote.
+pub proof fn unanimous_witnesses_win(panel: Panel, operations: [Operation], answer: u64) {
+  require panel.witnesses.size >= 2
+  require every core in panel.witnesses { core.last_result(operations) == answer }
+
+  claim panel.outvotes_suspect(operations) == (panel.suspect.last_result(operations) != answer)
+  claim panel.upholds_suspect(operations) == (panel.suspect.last_result(operations) == answer)
 }
