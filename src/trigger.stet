@@ -10,7 +10,17 @@ pub data Pattern { mask: u64 = 0, values: u64 = 0 }
 
 pub data Trigger { a: Pattern = Pattern {}, b: Pattern = Pattern {} }
 
+pub spec fn has_bit(word: u64, position: Bit) -> Bool { word & (u64(1) << position) != 0 }
+
+// The value that the trigger asks of that bit, or none if it doesn't name the bit.
+pub spec fn Trigger.level(self, operand: Operand, position: Bit) -> Bool? {
+  pattern = if operand is :a { @a } else { @b }
+  if has_bit(pattern.mask, position) { has_bit(pattern.values, position) } else { none }
+}
+
 pub inline fn Trigger.matches(self, a: u64, b: u64) -> Bool {
+  claim result == (a & @a.mask == @a.values and b & @b.mask == @b.values)
+
   ((a & @a.mask) ^ @a.values) | ((b & @b.mask) ^ @b.values) == 0
 }
 
@@ -27,6 +37,13 @@ pub fn Trigger.names_any(self, operand: Operand, bits: u64) -> Bool {
 
 // Adds the condition that these bits of the operand are all set, or all clear.
 pub fn Trigger.add(edit self, operand: Operand, bits: u64, is_set: Bool) {
+  claim every each: Operand {
+    every position in 0..64 {
+      is_added = each == operand and has_bit(bits, position)
+      @level(each, position) == if is_added { is_set } else { (old self).level(each, position) }
+    }
+  }
+
   edit pattern = match operand {
     :a => @a
     :b => @b
