@@ -7,7 +7,7 @@ import ./core { Core, Run }
 import ./fault { Fault }
 import ./model { agree_for, never_coincide, operation_at, result_at, same_results_same_state }
 import ./ops { Operation }
-import ./shrink { is_trigger_of, shrink, triggering_bits }
+import ./shrink { is_minimal, is_trigger_of, shrink, triggering_bits }
 import ./trial { FailingTest, Panel, fails_on, unanimous_witnesses_win }
 import ./trigger { Trigger }
 
@@ -35,9 +35,11 @@ pub spec fn is_first_difference(cluster: Cluster, blame: Blame, step: Count) -> 
 // Returns none if the step that bisecting finds doesn't fail when it's cut out. With the faults
 // that can be planted, that takes two different runs with the same signature.
 pub fn diagnose(cluster: Cluster, blame: Blame) -> Diagnosis? {
+  claim terminates
   claim if result is some(diagnosis) { fails_on(Panel(cluster, blame), diagnosis.test) }
   claim if result is some(diagnosis) {
-    is_trigger_of(diagnosis.trigger, Panel(cluster, blame), diagnosis.test.operations)
+    is_minimal(Panel(cluster, blame), diagnosis.test.operations)
+      and is_trigger_of(diagnosis.trigger, Panel(cluster, blame), diagnosis.test.operations)
   }
 
   // There is a test, and the step is the first whose result differs from the witnesses'.

@@ -4,13 +4,46 @@ import ./ops { Operation }
 import ./trial { FailingTest, Panel, fails_on }
 import ./trigger { Bit, Operand, Trigger, has_bit }
 
-// The result no longer fails if an operation before its last is dropped, or if one bit is cleared.
+// It no longer fails if an operation before its last is dropped, or if one bit is cleared.
+pub spec fn is_minimal(panel: Panel, operations: [Operation]) -> Bool {
+  (every at in 0..operations.size - 1 { not panel.outvotes_suspect(operations.without(at)) })
+    and every position in 0..64 { needs_bits(panel, operations, u64(1) << position) }
+}
+
+// Clearing these bits in any one operand that has some of them stops the test from failing.
+spec fn needs_bits(panel: Panel, operations: [Operation], bits: u64) -> Bool {
+  every at in 0..operations.size {
+    needs_bits_at(panel, operations, at, :a, bits)
+      and needs_bits_at(panel, operations, at, :b, bits)
+  }
+}
+
+spec fn needs_bits_at(
+  panel: Panel,
+  operations: [Operation],
+  at: Int,
+  operand: Operand,
+  bits: u64,
+) -> Bool {
+  operation = operations.get(at) else return true
+  set_bits = (if operand is :a { operation.a } else { operation.b }) & bits
+  set_bits == 0 or not panel.outvotes_suspect(with_flip(operations, at, operand, set_bits))
+}
+
+spec fn weight(operations: [Operation]) -> Int { operations.sum(each => 1 + each.a + each.b) }
+
 pub fn shrink(panel: Panel, take failing: FailingTest) -> FailingTest {
   proved require fails_on(panel, failing)
   claim fails_on(panel, result)
+  claim is_minimal(panel, result.operations)
+  claim terminates
 
   var best = failing
-  while first_simpler(panel, best) is some(simpler) { best = simpler }
+  while first_simpler(panel, best) is some(simpler) {
+    decreases weight(best.operations)
+
+    best = simpler
+  }
 
   best
 }
@@ -19,17 +52,37 @@ pub fn shrink(panel: Panel, take failing: FailingTest) -> FailingTest {
 // simplifications are tried first.
 fn first_simpler(panel: Panel, test: FailingTest) -> FailingTest? {
   claim if result is some(simpler) { fails_on(panel, simpler) }
+  claim if result is some(simpler) { weight(simpler.operations) < weight(test.operations) }
+  claim if result is none { is_minimal(panel, test.operations) }
 
   operations = test.operations
   for at in 0..operations.size - 1 {
+    invariant every done in 0..at { not panel.outvotes_suspect(operations.without(done)) }
+
+    prove operations[..at] + operations[at + 1..] == operations.without(at)
     if panel.try_test(operations[..at] + operations[at + 1..]) is some(shorter) { return shorter }
   }
 
-  for bits in clearing_masks {
+  for tried, bits in clearing_masks {
+    invariant every mask in clearing_masks[..tried] { needs_bits(panel, operations, mask) }
+
     for at, operation in operations {
-      for operand in Operand.all {
+      invariant every done in 0..at {
+        needs_bits_at(panel, operations, done, :a, bits)
+          and needs_bits_at(panel, operations, done, :b, bits)
+      }
+
+      for done, operand in Operand.all {
+        invariant every each in Operand.all[..done] {
+          needs_bits_at(panel, operations, at, each, bits)
+        }
+
         set_bits = value_of(operation, operand) & bits
         if set_bits == 0 { continue }
+        prove weight(with_flip(operations, at, operand, set_bits)) < weight(operations) by {
+          clearing_lightens(operations, at, operand, bits)
+        }
+
         if panel.try_test(flipped(operations, at, operand, set_bits)) is some(simpler) {
           return simpler
         }
@@ -37,7 +90,19 @@ fn first_simpler(panel: Panel, test: FailingTest) -> FailingTest? {
     }
   }
 
+  prove every position in 0..64 { clearing_masks[9 + position] == u64(1) << position }
   none
+}
+
+proof fn clearing_lightens(operations: [Operation], at: Size, operand: Operand, bits: u64) {
+  require at < operations.size
+
+  spec value = if operand is :a { operations[at].a } else { operations[at].b }
+  claim if value & bits != 0 {
+    weight(with_flip(operations, at, operand, value & bits)) < weight(operations)
+  }
+
+  prove value & bits == 0 or value ^ (value & bits) < value by bits
 }
 
 // A whole word, then each byte, then each bit.
