@@ -7,7 +7,9 @@ import ./core { Core, Run }
 import ./fault { Fault }
 import ./model { agree_for, never_coincide, operation_at, result_at, same_results_same_state }
 import ./ops { Operation }
-import ./shrink { is_minimal, is_trigger_of, shrink, triggering_bits }
+import ./shrink {
+  describes, is_minimal, is_trigger_of, one_fault_is_recovered, shrink, triggering_bits,
+}
 import ./trial { FailingTest, Panel, fails_on, unanimous_witnesses_win }
 import ./trigger { Trigger }
 
@@ -32,6 +34,12 @@ pub spec fn is_first_difference(cluster: Cluster, blame: Blame, step: Count) -> 
     and result_at(suspect, blame.chain, step) != result_at(witness, blame.chain, step)
 }
 
+pub spec fn lone_fault(cluster: Cluster, blame: Blame) -> Fault? {
+  [fault] = cluster.faults_of(blame.suspect) else return none
+  are_witnesses_sound = every id in blame.witnesses { cluster.faults_of(id).is_empty() }
+  if blame.witnesses.size >= 2 and are_witnesses_sound { fault } else { none }
+}
+
 // Returns none if the step that bisecting finds doesn't fail when it's cut out. With the faults
 // that can be planted, that takes two different runs with the same signature.
 pub fn diagnose(cluster: Cluster, blame: Blame) -> Diagnosis? {
@@ -47,6 +55,11 @@ pub fn diagnose(cluster: Cluster, blame: Blame) -> Diagnosis? {
     result is some(diagnosis) and is_first_difference(cluster, blame, diagnosis.step)
   }
 
+  // If the suspect has one fault and its witnesses have none, that's the fault that's described.
+  claim if result is some(diagnosis) and lone_fault(cluster, blame) is some(fault) {
+    describes(fault, diagnosis.test, diagnosis.trigger)
+  }
+
   step = first_wrong_step(cluster, blame)
   panel = Panel(cluster, blame)
   excerpt = excerpt_ending_at(step, panel.suspect, blame.chain)
@@ -57,7 +70,14 @@ pub fn diagnose(cluster: Cluster, blame: Blame) -> Diagnosis? {
   }
 
   test = shrink(panel, try panel.try_test(excerpt))
-  Diagnosis { step, test, trigger: triggering_bits(panel, test) }
+  trigger = triggering_bits(panel, test)
+  prove if lone_fault(cluster, blame) is some(fault) { describes(fault, test, trigger) } by {
+    if lone_fault(cluster, blame) is some(fault) {
+      one_fault_is_recovered(panel, fault, test, trigger)
+    }
+  }
+
+  Diagnosis { step, test, trigger }
 }
 
 // No operations were kept, so this runs the chain again to see their operands.

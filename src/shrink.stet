@@ -1,8 +1,12 @@
 // Makes a failing test as short and as simple as it can be while it still fails, and finds the bits
 // that it depends on. It only learns about the fault by trying tests.
-import ./ops { Operation }
-import ./trial { FailingTest, Panel, fails_on }
-import ./trigger { Bit, Operand, Trigger, has_bit }
+part proofs/shrink
+
+import ./core { Core }
+import ./fault { Fault }
+import ./ops { Op, Operation }
+import ./trial { FailingTest, Panel, fails_on, unanimous_witnesses_win }
+import ./trigger { Bit, Operand, Pattern, Trigger, has_bit }
 
 // It no longer fails if an operation before its last is dropped, or if one bit is cleared.
 pub spec fn is_minimal(panel: Panel, operations: [Operation]) -> Bool {
@@ -92,17 +96,6 @@ fn first_simpler(panel: Panel, test: FailingTest) -> FailingTest? {
 
   prove every position in 0..64 { clearing_masks[9 + position] == u64(1) << position }
   none
-}
-
-proof fn clearing_lightens(operations: [Operation], at: Size, operand: Operand, bits: u64) {
-  require at < operations.size
-
-  spec value = if operand is :a { operations[at].a } else { operations[at].b }
-  claim if value & bits != 0 {
-    weight(with_flip(operations, at, operand, value & bits)) < weight(operations)
-  }
-
-  prove value & bits == 0 or value ^ (value & bits) < value by bits
 }
 
 // A whole word, then each byte, then each bit.
@@ -197,4 +190,52 @@ fn flipped(operations: [Operation], at: Size, operand: Operand, bits: u64) -> Li
   }
 
   changed
+}
+
+// The suspect has just this fault, and its witnesses have none.
+pub spec fn has_one_fault(panel: Panel, fault: Fault) -> Bool {
+  panel.suspect.planted() == [fault]
+    and panel.witnesses.size >= 2
+    and every witness in panel.witnesses { witness.planted().is_empty() }
+}
+
+// The test ends with the fault's op and has its wrong bits, and the trigger names its bits.
+pub spec fn describes(fault: Fault, test: FailingTest, trigger: Trigger) -> Bool {
+  test.operations[test.operations.size - 1].op == fault.op
+    and test.suspect_answer ^ test.agreed_answer == fault.flips
+    and every operand: Operand {
+      every position in 0..64 {
+        trigger.level(operand, position) == fault.trigger.level(operand, position)
+      }
+    }
+}
+
+pub proof fn one_fault_is_recovered(
+  panel: Panel,
+  fault: Fault,
+  test: FailingTest,
+  trigger: Trigger,
+) {
+  require has_one_fault(panel, fault), fails_on(panel, test)
+  require is_trigger_of(trigger, panel, test.operations)
+
+  claim describes(fault, test, trigger)
+
+  at = test.operations.size - 1
+  last = test.operations[at]
+  right = last.op.compute(last.a, last.b)
+  one_fault_decides(panel, fault, test.operations)
+  prove test.agreed_answer == right
+  prove last.op == fault.op
+    and fault.trigger.matches(last.a, last.b)
+    and test.suspect_answer == right ^ fault.flips
+  prove every operand: Operand {
+    every position in 0..64 {
+      trigger.level(operand, position) == fault.trigger.level(operand, position)
+    }
+  } by {
+    one_fault_decides(panel, fault, with_flip(test.operations, at, operand, u64(1) << position))
+    flip_breaks_match(fault.trigger.a, last.a, position)
+    flip_breaks_match(fault.trigger.b, last.b, position)
+  }
 }

@@ -1,8 +1,4 @@
-import ./core { Core }
-import ./fault { Fault }
 import ./helpers { core_with }
-import ./ops { Op }
-import ./trigger { Pattern }
 
 fn panel_for(suspect: Core) -> Panel {
   Panel { suspect, witnesses: [Core.healthy(), Core.healthy()] }
