@@ -1,6 +1,13 @@
 # Notes
 
 ## Open questions
+- **Is it acceptable that rule 5 can be broken on purpose?** A wrong result changes the later results
+  that read it, and their changes to the signature can cancel its own. `canceling_fault` in
+  src/detection.tests is crafted to do that: its core gets step 289 of chain 0 wrong, and the default
+  scan says that all agree. By accident it takes a 64-bit coincidence. We see no way to rule it out
+  short of comparing the cores at every step, or not feeding results forward. The first gives up
+  comparing runs by their signatures, and the second changes every seed's operations, so we did
+  neither.
 - **Is "two others agree against it" enough for blame?** SPEC.md only says that it's needed. Two
   cores with the same fault also agree against every healthy core. So we ask for more: those who
   agree must be the largest group, with no tie. A healthy core can still be blamed if the largest
@@ -13,7 +20,8 @@
 2. While most cores give the right answer, none that gave it is blamed, and all the others are.
 3. Every shortened test was actually seen to fail.
 4. A seed always produces the same operations and healthy signature, on any number of threads.
-5. One wrong result never goes unnoticed: it always changes the chain's signature.
+5. One wrong result never goes unnoticed: it always changes the chain's signature. (A crafted fault
+   breaks this today. See the first open question.)
 6. A run keeps only a few signatures, so a longer one takes no more memory.
 
 ## Other rules

@@ -111,6 +111,33 @@ test "a scan with both a blame and a tie reports both, and exits with 1" with sc
   })
 }
 
+// It strikes at step 122, and is crafted so that the signature is right again from step 128 until
+// step 132, which reads a wrong register. Bisecting 260 steps looks in between, and is misled.
+const misleading_fault =
+  "core=1,op=or,a3=1,a13=1,a16=1,a20=1,a0-2=0,a4-12=0,a14-15=0,a17-19=0,a21-63=0,flip=2,"
+    + "flip=6,flip=9,flip=11,flip=13-16,flip=19-21,flip=23-26,flip=28-29,flip=31-35,flip=39,"
+    + "flip=41,flip=43-44,flip=46-47,flip=49,flip=51-52,flip=54-55"
+
+test "if bisecting is misled, the core is still named, with no short test" with scenarios {
+  with_tool(() => {
+    expect run_command("scan --cores 3 --chains 1 --steps 260 -f {misleading_fault}")
+      == CommandResult {
+        exit_code: 1,
+        stdout: """
+          3 cores each ran 1 chain of 260 operations, from seed 1.
+          Found 1 suspect. The cores that won the votes give signature d45266a9e18052b1.
+
+          Suspect: core 1
+            outvoted     on 1 chain
+            witnesses    cores 0, 2
+            first error  chain 0
+            short test   none, since the error didn't repeat outside its chain
+
+          """,
+      }
+  })
+}
+
 test "the short tests fail again when they're replayed" with scenarios {
   with_tool(() => {
     expect run_command("replay {two_faults} div:0x0:0x0 copy:0x0:0x0")
