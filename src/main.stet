@@ -80,6 +80,26 @@ fn make_cluster(size: CoreCount, faults: [Fault]) -> Cluster {
 }
 
 fn run_scan(options: ScanOptions) -> u8 {
+  // Each suspect that's reported is the tally's, and comes with its own diagnosis.
+  claim before report.suspect_lines(suspect, diagnosis) {
+    any scan(cluster, _, _) returned tally {
+      tally.suspects.get(suspect.first.suspect) == suspect
+        and diagnosis == diagnose(cluster, suspect.first)
+    }
+  }
+
+  // The scan is the one that was asked for, and the exit code says what it found.
+  claim if succeeds {
+    any scan(cluster, workload, _) returned tally {
+      cluster.size == options.cores
+        and workload
+          == Workload { seed: options.seed, chains: options.chains, steps: options.steps }
+        and report.suspect_lines.calls.size == tally.suspects.size
+        and (result == 1) == (tally.suspects.size > 0)
+        and (result == 0) == (tally.suspects.size == 0 and tally.splits is none)
+    }
+  }
+
   planted = random_faults(options.seed, options.cores, options.plant)
   cluster = make_cluster(options.cores, parse_faults(options.faults) + planted)
   for fault in planted { Console.print("Planted --fault {fault}") }
@@ -90,9 +110,13 @@ fn run_scan(options: ScanOptions) -> u8 {
   Console.print(report.workload_line(cluster.size, workload))
   Console.print(report.outcome_line(tally))
 
-  suspects = tally.suspects.values().sorted_by(suspect => suspect.first.suspect)
+  suspects = tally.suspects_in_order()
   diagnoses = parallel.map(suspects, suspect => diagnose(cluster, suspect.first))
   for at, suspect in suspects {
+    invariant report.suspect_lines.calls.size == at
+
+    prove tally.suspects.get(suspect.first.suspect) == suspect
+    prove diagnoses[at] == diagnose(cluster, suspect.first)
     Console.print("\n" + report.suspect_lines(suspect, diagnoses[at]).join("\n"))
   }
 

@@ -141,6 +141,15 @@ pub fn Tally.append(edit self, later: Tally) {
   @stretch = proof_only(Stretch { ..@stretch, end: later.stretch.end })
 }
 
+pub fn Tally.suspects_in_order(self) -> List<Suspect> {
+  claim result.size == @suspects.size
+  claim every suspect in result { @suspects.get(suspect.first.suspect) == suspect }
+  claim every _, suspect in @suspects { result.has(suspect) }
+
+  prove every id, suspect in @suspects { suspect.first.suspect == id }
+  @suspects.values().sorted_by(suspect => suspect.first.suspect)
+}
+
 fn add_splits(edit total: Splits?, later: Splits) {
   if edit total is some(splits) { splits.count += later.count } else { total = later }
 }
