@@ -37,8 +37,6 @@ pub proof fn first_error_shows(faults: [Fault], chain: Chain, position: Count) {
 
   right_results_agree(faults, chain, position)
   same_results_same_state(faults, [], chain, position)
-  step_folds_its_result(faults, chain, position)
-  step_folds_its_result([], chain, position)
   wrong_result_shows(
     signature_after([], chain, position),
     result_at([], chain, position),

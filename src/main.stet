@@ -115,8 +115,6 @@ fn run_scan(options: ScanOptions) -> u8 {
   for at, suspect in suspects {
     invariant report.suspect_lines.calls.size == at
 
-    prove tally.suspects.get(suspect.first.suspect) == suspect
-    prove diagnoses[at] == diagnose(cluster, suspect.first)
     Console.print("\n" + report.suspect_lines(suspect, diagnoses[at]).join("\n"))
   }
 

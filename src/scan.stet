@@ -127,7 +127,7 @@ pub proof fn threads_change_nothing(
   claim one.signature == other.signature and one.splits == other.splits
   claim every id: CoreId { one.suspects.get(id) == other.suspects.get(id) }
 
-  tally_is_unique(one, other)
+  tally_is_unique(one, other)  // Both cover all of the workload.
 }
 
 // However many chains it covers, a tally has at most one suspect for each core, with four

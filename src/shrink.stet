@@ -63,7 +63,6 @@ fn first_simpler(panel: Panel, test: FailingTest) -> FailingTest? {
   for at in 0..operations.size - 1 {
     invariant every done in 0..at { not panel.outvotes_suspect(operations.without(done)) }
 
-    prove operations[..at] + operations[at + 1..] == operations.without(at)
     if panel.try_test(operations[..at] + operations[at + 1..]) is some(shorter) { return shorter }
   }
 

@@ -92,7 +92,11 @@ proof fn odd_keeps_apart(x: u64, y: u64, factor: u64, inverse: u64) {
   if x *% factor == y *% factor {
     turns = x * factor / pow2(64) - y * factor / pow2(64)
     spare = factor * inverse / pow2(64)
+
+    // The products differ by whole turns of 2^64.
     prove (x - y) * factor == turns * pow2(64)
+
+    // Multiplying by the inverse takes the factor out again.
     multiply_both_sides(factor * inverse, spare * pow2(64) + 1, x - y)
 
     // So the two words differ by a multiple of 2^64, which can only be 0.

@@ -146,7 +146,6 @@ pub fn Tally.suspects_in_order(self) -> List<Suspect> {
   claim every suspect in result { @suspects.get(suspect.first.suspect) == suspect }
   claim every _, suspect in @suspects { result.has(suspect) }
 
-  prove every id, suspect in @suspects { suspect.first.suspect == id }
   @suspects.values().sorted_by(suspect => suspect.first.suspect)
 }
 
