@@ -54,21 +54,62 @@ The operations work on 64-bit words. They are `add`, `sub`, `mul`, `mulh` (the p
 
 The default scan is 100 million operations on each of 8 cores, and takes about a second on four
 threads. Each bit in a trigger makes it about half as likely, so one of more than some 20 bits may
-need more `--chains`. Memory doesn't grow with the number of chains or their length.
+need more `--chains`. Memory has a ceiling that depends on the cores, their faults and the threads,
+and not on the number of chains or their length.
 
 ## What's proved
-- On each chain, a core is blamed only if at least two others have one signature and it has another.
+The claims compare the code with src/model.stet, a plain account of what a core with given faults
+does on a chain.
+
+**The cores**
+- Each core has just the faults that name it. The vector code gives it the signature that it gives
+  when it runs alone, and so does resuming from a checkpoint.
+
+**A whole scan**
+- The suspects are just the cores that lost a vote. On the chain that's named for each, its
+  witnesses, who are at least two other cores, have one signature and it has another.
+- The first chain that each suspect lost, the number that it lost, the chains with no winner and the
+  scan's signature are all exact, and the same for any number of threads.
 - If more than half of three or more cores give the right signature for a chain, none of them is
-  blamed for it, and all the rest are.
-- On the test that a diagnosis ends with, the suspect gives one answer, and at least two witnesses
-  give another.
-- Folding in a wrong result always changes a signature, and folding the same result into two
-  different signatures leaves them different. Several wrong results could still cancel out by chance.
+  blamed for it, and all the rest are. If that's so on every chain, the scan's signature is the
+  healthy one.
+- While more than half of the cores have no fault, none of those is ever a suspect.
+- The report is given the scan's suspects, each with its own diagnosis. A scan exits with 1 just when
+  there's a suspect, and with 0 just when there's neither a suspect nor a chain with no winner.
+
+**A diagnosis**
+- It never loops forever. On the test that it ends with, the suspect gives one answer, and at least
+  two witnesses give another.
+- Every suspect gets a test, and its first error is the first step whose result differs from the
+  first witness's. That's provided that no two of the cores involved have the same running signature
+  after different results.
+- The test stops failing if an operation before its last is dropped, or if any one bit is cleared.
+- The triggering bits are just those whose flip alone makes the test pass.
+- If the suspect has one fault and its witnesses have none, the operation, triggering bits and wrong
+  bits are exactly that fault's. Finding its `after` is only tested.
+
+**Signatures**
+- A core that gets every result right has the healthy signature.
+- Its first wrong result always changes its running signature. That lasts to the chain's end if no
+  later result differs. But later results usually do differ, since they read the wrong one, and
+  **their changes can cancel it out**. By accident that takes a 64-bit coincidence, but a fault can be
+  crafted to do it, and the scan then misses it. See the first open question in NOTES.md.
+
+**Memory**
+- A step allocates nothing, and the memory for running a chain on every core is limited by the number
+  of cores alone. A tally keeps at most one entry for each core, with at most four witnesses.
+
+The proofs are about calls that return, and don't rule out a panic or running out of memory. They
+rely on Stet's parallel loops giving a plain loop's results, and on its model of memory.
 
 ## What's only tested
-- That the vector code gives each core the signature that it gives when it runs alone.
-- Adding up the chains' votes, and printing the report.
-- That a seed gives fixed operations, and the same report on any number of threads.
-- That bisecting finds the first wrong step, and that shrinking recovers just what was planted.
+- What the model shares with the code: each op's right answer, a fault's `after`, and how a seed
+  becomes steps. Fixed examples hold a seed's operations and signatures in place.
+- Reading the command line and its faults, making up faults for `--plant`, and the report's words.
+- `list` and `replay`, though they use the proved core, and `replay` the proved vote.
+- That real threads and vectors give the same report, with blames, ties, both or neither.
+- That one wrong bit at any step changes the chain's signature, even when later steps read it.
+- That a long scan or diagnosis fits in the same memory as a short one.
 
-Memory was measured by hand.
+The built program's memory was measured by hand, on four threads. It's under 2 MB for 8 cores, with
+50 million chains or 30 million steps, 6 MB for 2,000 faulty cores, and 35 MB for a million cores.
