@@ -96,11 +96,11 @@ does on a chain.
   crafted to do it, and the scan then misses it. See the first open question in NOTES.md.
 
 **Memory**
-- A step allocates nothing, and the memory for running a chain on every core is limited by the number
-  of cores alone. A tally keeps at most one entry for each core, with at most four witnesses.
+- A step allocates nothing, alone or in vector code. A tally keeps at most one entry for each core,
+  with at most four witnesses.
 
 The proofs are about calls that return, and don't rule out a panic or running out of memory. They
-rely on Stet's parallel loops giving a plain loop's results, and on its model of memory.
+rely on Stet's parallel loops giving a plain loop's results.
 
 ## What's only tested
 - What the model shares with the code: each op's right answer, a fault's `after`, and how a seed

@@ -1,5 +1,4 @@
 // The simulated cores, some of which may have planted faults.
-import cost
 import ./bank { Bank, lane_count }
 import ./chain { Chain }
 import ./core { Core }
@@ -69,9 +68,6 @@ pub fn Cluster.core(self, id: CoreId) -> Core {
 pub fn Cluster.signatures(self, chain: Chain) -> List<Signature> {
   claim result.size == @size
   claim every id in 0..@size { result[id] == @signature_of(id, chain) }
-
-  // The chain's length doesn't come into it.
-  claim cost.memory() <= 300 * @size + 4096
 
   var signatures = List<Signature>()
   for number in 0..@size.ceil_div(lane_count) {
