@@ -74,8 +74,9 @@ does on a chain.
   blamed for it, and all the rest are. If that's so on every chain, the scan's signature is the
   healthy one.
 - While more than half of the cores have no fault, none of those is ever a suspect.
-- The report is given the scan's suspects, each with its own diagnosis. A scan exits with 1 just when
-  there's a suspect, and with 0 just when there's neither a suspect nor a chain with no winner.
+- Each suspect in the report is one of the scan's, and comes with its own diagnosis.
+- A scan exits with 1 just when there's a suspect, and with 0 just when there's neither a suspect nor
+  a chain with no winner.
 
 **A diagnosis**
 - It never loops forever. On the test that it ends with, the suspect gives one answer, and at least
@@ -103,8 +104,8 @@ The proofs are about calls that return, and don't rule out a panic or running ou
 rely on Stet's parallel loops giving a plain loop's results.
 
 ## What's only tested
-- What the model shares with the code: each op's right answer, a fault's `after`, and how a seed
-  becomes steps. Fixed examples hold a seed's operations and signatures in place.
+- What the model shares with the code: each op's right answer, how a fault's `after` and `flip` act,
+  and how a seed becomes steps. Fixed examples hold a seed's operations and signatures in place.
 - Reading the command line and its faults, making up faults for `--plant`, and the report's words.
 - `list` and `replay`, though they use the proved core, and `replay` the proved vote.
 - That real threads and vectors give the same report, with blames, ties, both or neither.
@@ -112,4 +113,4 @@ rely on Stet's parallel loops giving a plain loop's results.
 - That a long scan or diagnosis fits in the same memory as a short one.
 
 The built program's memory was measured by hand, on four threads. It's under 2 MB for 8 cores, with
-50 million chains or 30 million steps, 6 MB for 2,000 faulty cores, and 35 MB for a million cores.
+50 million chains or 30 million steps, 7 MB for 2,000 faulty cores, and 35 MB for a million cores.
