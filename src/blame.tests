@@ -1,3 +1,4 @@
+import tasks
 import ./helpers { cluster_with }
 
 const work = Chain(1, 0, 200)
@@ -30,4 +31,14 @@ test "two healthy cores are enough against faults that differ" {
 
 test "a fault that the work never triggers isn't blamed" {
   expect suspects(3, ["core=0,op=add,a0-20=1,a21-40=0,a41-63=1,b0-63=0,flip=0"]) == []
+}
+
+test "a large cluster is compared quickly, though its faulty cores come first" {
+  fault = Fault.parse("core=0,op=rotl,flip=0")
+  cluster = Cluster(400_000, List.filled_by(100_000, core => Fault { ..fault, core }))
+  blamed = tasks.isolated(limits: tasks.Limits { cpu: :total(2s) }, () => {
+    compare(cluster, Chain(1, 0, 1)).blames.size
+  })
+
+  expect blamed == 100_000
 }
