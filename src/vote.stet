@@ -28,7 +28,13 @@ pub fn vote(answers: [u64]) -> Verdict {
     every answer in answers { not wins(answers, answer) }
   }
 
-  var leader: u64 = 0, most = 0, is_tied = false
+  // This is the usual way out, and needs no table of counts.
+  first = answers.first() else return :split
+  first_votes = answers.count(answer => answer == first)
+  if first_votes >= 2 and first_votes > answers.size - first_votes { return :agreed(first) }
+
+  counts = count_votes(answers)
+  var leader = first, most = 0, is_tied = false
   for at, answer in answers {
     invariant most == 0 or most == votes_for(answers, leader)
     invariant every i in 0..at { votes_for(answers, answers[i]) <= most }
@@ -36,11 +42,7 @@ pub fn vote(answers: [u64]) -> Verdict {
       answers[i] != leader and votes_for(answers, answers[i]) == most
     }
 
-    votes = answers.count(each => each == answer)
-
-    // This is the usual way out, on the first core, so a vote usually takes one pass.
-    if votes >= 2 and votes > answers.size - votes { return :agreed(answer) }
-
+    votes = counts[answer]
     if votes > most {
       (leader, most, is_tied) = (answer, votes, false)
     } else if votes == most and answer != leader {
@@ -49,6 +51,19 @@ pub fn vote(answers: [u64]) -> Verdict {
   }
 
   if most >= 2 and not is_tied { :agreed(leader) } else { :split }
+}
+
+fn count_votes(answers: [u64]) -> Map<u64, Int> {
+  claim every answer: u64 { (result.get(answer) else 0) == votes_for(answers, answer) }
+
+  var counts = Map<u64, Int>()
+  for at, answer in answers {
+    invariant every each: u64 { (counts.get(each) else 0) == votes_for(answers[..at], each) }
+
+    counts.increment(answer)
+  }
+
+  counts
 }
 
 pub fn Verdict.blames(self, answer: u64) -> Bool { self is :agreed(winner) and answer != winner }
