@@ -42,8 +42,7 @@ fn wrong_steps(core: Core, chain: Chain) -> List<Count> {
   positions
 }
 
-// This breaks rule 5 of NOTES.md. It's kept as the evidence for the open question there.
-test "a known gap: a wrong result can be crafted to cancel out" {
+test "a wrong result isn't canceled out by the later ones that read it" {
   cluster = cluster_with(2, [canceling_fault])
   expect wrong_steps(cluster.core(1), Chain(1, 0, 500)) == [289]
 
@@ -51,5 +50,5 @@ test "a known gap: a wrong result can be crafted to cancel out" {
   expect just_after[0] != just_after[1]
 
   at_the_end = cluster.signatures(Chain(1, 0, 500))
-  expect at_the_end[0] == at_the_end[1]
+  expect at_the_end[0] != at_the_end[1]
 }

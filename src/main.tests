@@ -111,6 +111,19 @@ test "a scan with both a blame and a tie reports both, and exits with 1" with sc
   })
 }
 
+// In this seed's first chain, the fault spoils steps 5 and 9, whose changes to a sum are opposite.
+const opposite_errors = "scan --seed 2076449 --chains 1 -f core=1,op=xor,flip=0"
+
+test "two errors don't hide each other, from the vote or from bisecting" with scenarios {
+  with_tool(() => {
+    for steps in [10, 20] {
+      outcome = run_command("{opposite_errors} --steps {steps}")
+      expect outcome.exit_code == 1
+      expect outcome.stdout.contains("first error  chain 0, step 5\n")
+    }
+  })
+}
+
 // It strikes at step 122, and is crafted so that the signature is right again from step 128 until
 // step 132, which reads a wrong register. Bisecting 260 steps looks in between, and is misled.
 const misleading_fault =
