@@ -1,13 +1,11 @@
 # Notes
 
 ## Open questions
-- **Is it acceptable that rule 5 can be broken on purpose?** A wrong result changes the later results
-  that read it, and their changes to the signature can cancel its own. `canceling_fault` in
-  src/detection.tests is crafted to do that: its core gets step 289 of chain 0 wrong, and the default
-  scan says that all agree. By accident it takes a 64-bit coincidence. We see no way to rule it out
-  short of comparing the cores at every step, or not feeding results forward. The first gives up
-  comparing runs by their signatures, and the second changes every seed's operations, so we did
-  neither.
+- **Is it acceptable that errors can be hidden on purpose?** `canceling_pair` in src/helpers.tests is
+  two faults that are crafted to cancel each other out. A two-step scan of seed 11 says that all
+  agree, and a four-step one names the core but finds no short test. We know of no way to hide a
+  single wrong result, as rule 5 forbids, but can't rule one out either. To be sure, the cores would
+  have to be compared at every step, and not by their signatures.
 - **Is "two others agree against it" enough for blame?** SPEC.md only says that it's needed. Two
   cores with the same fault also agree against every healthy core. So we ask for more: those who
   agree must be the largest group, with no tie. A healthy core can still be blamed if the largest
@@ -20,14 +18,15 @@
 2. While most cores give the right answer, none that gave it is blamed, and all the others are.
 3. Every shortened test was actually seen to fail.
 4. A seed always produces the same operations and healthy signature, on any number of threads.
-5. One wrong result never goes unnoticed: it always changes the chain's signature. (A crafted fault
-   breaks this today. See the first open question.)
+5. One wrong result never goes unnoticed: it always changes the chain's signature. (See the first open
+   question.)
 6. A run keeps only a few signatures, so a longer one takes no more memory.
 
 ## Other rules
 - Chains, steps, cores and bits are numbered from 0. There are from 2 to 2^32 cores, and two can
   show a disagreement but never blame anyone.
 - Each chain starts on reset cores, and has a vote of its own.
+- A signature has two words. Cores are compared on both, and only the first is printed.
 - A scan's signature is the sum of each chain's winning signature, so it's the healthy one whenever
   the winners were right. It isn't printed if any chain had no winner.
 - A scan that has both a blame and a chain with no winner exits with 1, and reports both.

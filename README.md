@@ -93,8 +93,8 @@ does on a chain.
 - A core that gets every result right has the healthy signature.
 - Its first wrong result always changes its running signature. That lasts to the chain's end if no
   later result differs. But later results usually do differ, since they read the wrong one, and
-  **their changes can cancel it out**. By accident that takes a 64-bit coincidence, but a fault can be
-  crafted to do it, and the scan then misses it. See the first open question in NOTES.md.
+  it isn't proved that their changes never cancel it out. **Two faults can be crafted to hide each
+  other**, and the scan then misses them. See the first open question in NOTES.md.
 
 **Memory**
 - A step allocates nothing, alone or in vector code. A tally keeps at most one entry for each core,
@@ -110,7 +110,9 @@ rely on Stet's parallel loops giving a plain loop's results.
 - `list` and `replay`, though they use the proved core, and `replay` the proved vote.
 - That real threads and vectors give the same report, with blames, ties, both or neither.
 - That one wrong bit at any step changes the chain's signature, even when later steps read it.
+- That ordinary errors don't hide each other, on ten million short chains for each op.
+- That a vote among many cores is quick, however they disagree.
 - That a long scan or diagnosis fits in the same memory as a short one.
 
 The built program's memory was measured by hand, on four threads. It's under 2 MB for 8 cores, with
-50 million chains or 30 million steps, 7 MB for 2,000 faulty cores, and 35 MB for a million cores.
+50 million chains or 30 million steps, 7 MB for 2,000 faulty cores, and 70 MB for a million cores.

@@ -38,11 +38,13 @@ pub simd fn Bank.signatures(self, chain: Chain) -> [Signature; lane_count] {
   var registers = [[u64(0); lane_count]; register_count]
   for register, value in chain.first_registers() { registers[register] = [value; lane_count] }
 
-  var signatures: Row = [0; lane_count], previous: Op? = none
+  // A row for each word of the signatures, since a row of pairs isn't a vector.
+  var sums: Row = [0; lane_count], trails: Row = [0; lane_count], previous: Op? = none
   for position in 0..chain.length {
     invariant every lane in 0..lane_count {
       state = state_after(@faults_in(lane), chain, position)
-      signatures[lane] == state.signature
+      sums[lane] == state.signature.sum
+        and trails[lane] == state.signature.trail
         and previous == state.previous
         and every register in 0..register_count {
           registers[register][lane] == state.registers[register]
@@ -74,10 +76,16 @@ pub simd fn Bank.signatures(self, chain: Chain) -> [Signature; lane_count] {
 
     registers[step.target] = answers
     for lane in 0..lane_count {
-      signatures[lane] = fold(signatures[lane], answers[lane], step.salt)
+      folded = fold(Signature { sum: sums[lane], trail: trails[lane] }, answers[lane], step.salt)
+      (sums[lane], trails[lane]) = (folded.sum, folded.trail)
     }
 
     previous = step.op
+  }
+
+  var signatures = [Signature {}; lane_count]
+  for lane in 0..lane_count {
+    signatures[lane] = Signature { sum: sums[lane], trail: trails[lane] }
   }
 
   signatures

@@ -64,7 +64,7 @@ spec fn cores_giving(signatures: [Signature], signature: Signature) -> [Int] {
   range_list(0, signatures.size).filter(id => signatures[id] == signature)
 }
 
-pub data Comparison { verdict: Verdict, blames: List<Blame> }
+pub data Comparison { verdict: Verdict<Signature>, blames: List<Blame> }
 
 pub fn compare(cluster: Cluster, chain: Chain) -> Comparison {
   claim result.verdict == vote(cluster.signatures(chain))

@@ -54,7 +54,7 @@ pub type Run {
   chain: Chain,
   registers: Registers,
   pub readonly position: Count = 0,
-  pub readonly signature: Signature = 0,
+  pub readonly signature: Signature = Signature {},
 }
   // However it was stopped and resumed, it's where the model is after as many steps.
   claim State { registers: @registers, previous: @core.previous, signature: @signature }

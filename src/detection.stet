@@ -1,5 +1,5 @@
-// When a wrong result shows in a chain's signature. It doesn't always: it also changes the later
-// results that read it, and those changes can cancel its own. detection.tests has such a fault.
+// When a wrong result shows in a chain's signature. It doesn't always, since later wrong results
+// can be crafted to cancel it out. detection.tests has such a pair.
 import ./chain { Chain, Count }
 import ./fault { Fault }
 import ./model {

@@ -1,6 +1,6 @@
 import ./cluster { Cluster }
 import ./core { Core, Run }
-import ./helpers { cluster_with }
+import ./helpers { canceling_pair, cluster_with }
 import ./ops { Operation }
 import ./trigger { Pattern, Trigger }
 
@@ -25,7 +25,7 @@ test "one wrong bit at any step changes the signature, though later steps read i
 }
 
 // This was found by undoing `scramble`, to work out a wrong copy at step 289 whose change to the
-// signature is just the opposite of the change that it causes in later results.
+// sum is just the opposite of the change that it causes in later results.
 const canceling_fault =
   "core=1,op=copy,a0-30=1,a32=1,a34=1,a37-50=1,a52-58=1,a60-62=1,a31=0,a33=0,a35-36=0,"
     + "a51=0,a59=0,a63=0,flip=2,flip=5-8,flip=10-11,flip=15,flip=17,flip=19-20,flip=22-23,"
@@ -50,5 +50,15 @@ test "a wrong result isn't canceled out by the later ones that read it" {
   expect just_after[0] != just_after[1]
 
   at_the_end = cluster.signatures(Chain(1, 0, 500))
+  expect at_the_end[0].sum == at_the_end[1].sum
   expect at_the_end[0] != at_the_end[1]
+}
+
+// It's kept as the evidence for an open question in NOTES.md.
+test "a known gap: two wrong results can be crafted to cancel out" {
+  (cluster, chain) = (Cluster(2, canceling_pair), Chain(11, 0, 2))
+  expect wrong_steps(cluster.core(1), chain) == [0, 1]
+
+  signatures = cluster.signatures(chain)
+  expect signatures[0] == signatures[1]
 }

@@ -1,5 +1,6 @@
 // These tests run the real main on a simulated machine.
 import server/scenarios { CommandResult, run_command, start_command }
+import ./helpers { canceling_pair }
 
 fn with_tool(scene: fn()) { scenarios.run(main, autostart: false, scene) }
 
@@ -124,30 +125,40 @@ test "two errors don't hide each other, from the vote or from bisecting" with sc
   })
 }
 
-// It strikes at step 122, and is crafted so that the signature is right again from step 128 until
-// step 132, which reads a wrong register. Bisecting 260 steps looks in between, and is misled.
+// It strikes at step 122, and is crafted so that the sum is right again from step 128 until step
+// 132, which reads a wrong register. Bisecting 260 steps looks in between.
 const misleading_fault =
   "core=1,op=or,a3=1,a13=1,a16=1,a20=1,a0-2=0,a4-12=0,a14-15=0,a17-19=0,a21-63=0,flip=2,"
     + "flip=6,flip=9,flip=11,flip=13-16,flip=19-21,flip=23-26,flip=28-29,flip=31-35,flip=39,"
     + "flip=41,flip=43-44,flip=46-47,flip=49,flip=51-52,flip=54-55"
 
+test "bisecting isn't misled by a sum that's right for a while" with scenarios {
+  with_tool(() => {
+    outcome = run_command("scan --cores 3 --chains 1 --steps 260 -f {misleading_fault}")
+    expect outcome.exit_code == 1
+    expect outcome.stdout.contains("first error  chain 0, step 122\n")
+    expect outcome.stdout.contains("short test   or:0x112008:0x0\n")
+  })
+}
+
+// Bisecting four steps looks just after the pair, and goes on to a step that read a wrong register.
 test "if bisecting is misled, the core is still named, with no short test" with scenarios {
   with_tool(() => {
-    expect run_command("scan --cores 3 --chains 1 --steps 260 -f {misleading_fault}")
-      == CommandResult {
-        exit_code: 1,
-        stdout: """
-          3 cores each ran 1 chain of 260 operations, from seed 1.
-          Found 1 suspect. The cores that won the votes give signature d45266a9e18052b1.
+    faults = canceling_pair.map(fault => "-f {fault}").join(" ")
+    expect run_command("scan --cores 3 --seed 11 --chains 1 --steps 4 {faults}") == CommandResult {
+      exit_code: 1,
+      stdout: """
+        3 cores each ran 1 chain of 4 operations, from seed 11.
+        Found 1 suspect. The cores that won the votes give signature 04b62b24fa981745.
 
-          Suspect: core 1
-            outvoted     on 1 chain
-            witnesses    cores 0, 2
-            first error  chain 0
-            short test   none, since the error didn't repeat outside its chain
+        Suspect: core 1
+          outvoted     on 1 chain
+          witnesses    cores 0, 2
+          first error  chain 0
+          short test   none, since the error didn't repeat outside its chain
 
-          """,
-      }
+        """,
+    }
   })
 }
 

@@ -25,7 +25,7 @@ pub spec fn state_after(faults: [Fault], chain: Chain, steps: Int) -> State {
   decreases steps
 
   if steps <= 0 {
-    return State { registers: chain.first_registers(), previous: none, signature: 0 }
+    return State { registers: chain.first_registers(), previous: none, signature: Signature {} }
   }
 
   var state = state_after(faults, chain, steps - 1)

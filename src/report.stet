@@ -19,7 +19,7 @@ pub fn listing_row(
   answer: u64,
   signature: Signature,
 ) -> Text {
-  words = [operation.a, operation.b, answer, signature].map(word).join("  ")
+  words = [operation.a, operation.b, answer, signature.sum].map(word).join("  ")
   "{"{position}".pad_start(6)}  {operation.op.mnemonic.pad_end(7)}  {words}"
 }
 
@@ -77,7 +77,7 @@ fn diagnosis_lines(diagnosis: Diagnosis) -> List<Text> {
 }
 
 // After a split vote, it lists every core's answer.
-pub fn replay_lines(answers: [u64], verdict: Verdict) -> List<Text> {
+pub fn replay_lines(answers: [u64], verdict: Verdict<u64>) -> List<Text> {
   var lines: List<Text> = match verdict {
     :agreed(winner) => {
       [

@@ -60,7 +60,7 @@ pub proof fn right_majorities_decide(cluster: Cluster, workload: Workload, tally
 
   claim tally.splits is none
   claim tally.signature
-    == range_list(0, workload.chains).sum(number => healthy_signature(workload.chain(number)))
+    == range_list(0, workload.chains).sum(number => healthy_signature(workload.chain(number)).sum)
       % pow2(64)
 
   prove every number in 0..workload.chains {

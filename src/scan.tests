@@ -16,8 +16,11 @@ test "a scan matches going through the chains one at a time" (seed: u64) {
   tally = scan(cluster, workload, 4)
 
   chains = List.filled_by(workload.chains, number => Chain(seed, number, workload.steps))
-  var healthy: Signature = 0
-  for chain in chains { healthy = healthy +% final_signature(Core.healthy(), chain) }
+  var healthy: u64 = 0
+  for chain in chains {
+    healthy = healthy +% final_signature(Core.healthy(), chain).sum
+  }
+
   expect tally.signature == healthy
   expect tally.splits is none
 

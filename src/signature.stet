@@ -1,6 +1,13 @@
 // The running signature that stands for all of a chain's results.
 
-pub type Signature = u64
+// Cores are compared on both words, and reports show just the sum.
+pub data Signature {
+  // All of the results, scrambled and added up. Two errors can cancel out here.
+  sum: u64 = 0,
+  // All that the sum has been, with a weight for each step. So it remembers an error that a later
+  // one took out of the sum.
+  trail: u64 = 0,
+}
 
 const first_multiplier: u64 = 0xbf58_476d_1ce4_e5b9
 const second_multiplier: u64 = 0x94d0_49bb_1331_11eb
@@ -18,10 +25,11 @@ pub inline fn scramble(word: u64) -> u64 {
   xorshift(twice, 31)
 }
 
-// Folds one result into a signature. Each step has its own `salt`, so that results in the wrong
-// order, or two opposite errors, don't cancel out. Only the addition waits for the step before.
+// Folds one result into a signature. Each step has its own `salt`, so that the results' order
+// matters. Only the additions wait for the step before.
 pub inline fn fold(signature: Signature, value: u64, salt: u64) -> Signature {
-  signature +% scramble(value ^ salt)
+  sum = signature.sum +% scramble(value ^ salt)
+  Signature { sum, trail: signature.trail +% sum *% salt }
 }
 
 // A wrong result always changes the signature.

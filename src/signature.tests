@@ -8,7 +8,9 @@ test scramble {
 const early: u64 = scramble(1)
 const late: u64 = scramble(2)
 
-fn sign(first: u64, second: u64) -> Signature { fold(fold(0, first, early), second, late) }
+fn sign(first: u64, second: u64) -> Signature {
+  fold(fold(Signature {}, first, early), second, late)
+}
 
 test "results in the wrong order have another signature" { expect sign(32, 33) != sign(33, 32) }
 

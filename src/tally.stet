@@ -23,8 +23,8 @@ pub data Stretch { job: Job, start: Count, end: Count }
 
 // What a stretch of chains showed. Its size doesn't depend on how many there were.
 pub type Tally {
-  // The sum of the winning signatures. A sum can be made in parts, on any number of threads.
-  pub readonly signature: Signature = 0,
+  // The winning signatures' sums, added up. That can be done in parts, on any number of threads.
+  pub readonly signature: u64 = 0,
   pub readonly suspects: Map<CoreId, Suspect> = Map(),
   pub readonly splits: Splits? = none,
   pub readonly stretch: ProofOnly<Stretch>,
@@ -54,7 +54,7 @@ pub spec fn Job.loses(self, id: CoreId, number: Count) -> Bool {
 
 pub spec fn Stretch.winning_sum(self) -> Int {
   Stretch { job, start, end } = self
-  range_list(start, end).sum(number => job.winner(number) else 0)
+  range_list(start, end).sum(number => job.winner(number)?.sum else 0)
 }
 
 // Splits are reported just when there were some, with the first of them and their number.
@@ -107,7 +107,7 @@ fn Tally.add_chain(edit self, cluster: Cluster, chain: Chain) {
   comparison = compare(cluster, chain)
   spec before = self
   match comparison.verdict {
-    :agreed(winner) => @signature = @signature +% winner
+    :agreed(winner) => @signature = @signature +% winner.sum
     :split => add_splits(edit @splits, Splits { first_chain: chain.number, count: 1 })
   }
 

@@ -77,7 +77,7 @@ pub fn Panel.passes(self, operations: [Operation]) -> Bool {
   @vote_on(operations, suspect_answer) == :agreed(suspect_answer)
 }
 
-fn Panel.vote_on(self, operations: [Operation], suspect_answer: u64) -> Verdict {
+fn Panel.vote_on(self, operations: [Operation], suspect_answer: u64) -> Verdict<u64> {
   proved require suspect_answer == @suspect.last_result(operations)
   claim @winner(operations) == if result is :agreed(winner) { winner } else { none }
 

@@ -1,28 +1,30 @@
 // Decides who is wrong when cores give different answers to identical work.
 must not panic
 
-pub type Verdict =
-  | agreed(u64)  // More cores gave this answer than any other, and at least two did.
-  | split        // No answer won, so nobody can be blamed.
+pub type Verdict<T> =
+  | agreed(T)  // More cores gave this answer than any other, and at least two did.
+  | split      // No answer won, so nobody can be blamed.
 
-pub spec fn votes_for(answers: [u64], answer: u64) -> Int { answers.count(each => each == answer) }
+pub spec fn votes_for<T: Equal + Copy>(answers: [T], answer: T) -> Int {
+  answers.count(each => each == answer)
+}
 
-pub spec fn wins(answers: [u64], answer: u64) -> Bool {
+pub spec fn wins<T: Equal + Copy>(answers: [T], answer: T) -> Bool {
   votes_for(answers, answer) >= 2 and every other in answers {
     other == answer or votes_for(answers, other) < votes_for(answers, answer)
   }
 }
 
-pub spec fn winner_of(answers: [u64]) -> u64? {
+pub spec fn winner_of<T: Equal + Copy>(answers: [T]) -> T? {
   claim if result is some(winner) { wins(answers, winner) }
-  claim every answer: u64 {
+  claim every answer: T {
     if wins(answers, answer) { result == answer }
   }
 
   answers.first_where(answer => wins(answers, answer))
 }
 
-pub fn vote(answers: [u64]) -> Verdict {
+pub fn vote<T: Key + Copy>(answers: [T]) -> Verdict<T> {
   claim if result is :agreed(winner) { wins(answers, winner) }
   claim if result is :split {
     every answer in answers { not wins(answers, answer) }
@@ -53,12 +55,12 @@ pub fn vote(answers: [u64]) -> Verdict {
   if most >= 2 and not is_tied { :agreed(leader) } else { :split }
 }
 
-fn count_votes(answers: [u64]) -> Map<u64, Int> {
-  claim every answer: u64 { (result.get(answer) else 0) == votes_for(answers, answer) }
+fn count_votes<T: Key + Copy>(answers: [T]) -> Map<T, Int> {
+  claim every answer: T { (result.get(answer) else 0) == votes_for(answers, answer) }
 
-  var counts = Map<u64, Int>()
+  var counts = Map<T, Int>()
   for at, answer in answers {
-    invariant every each: u64 { (counts.get(each) else 0) == votes_for(answers[..at], each) }
+    invariant every each: T { (counts.get(each) else 0) == votes_for(answers[..at], each) }
 
     counts.increment(answer)
   }
@@ -66,17 +68,19 @@ fn count_votes(answers: [u64]) -> Map<u64, Int> {
   counts
 }
 
-pub fn Verdict.blames(self, answer: u64) -> Bool { self is :agreed(winner) and answer != winner }
+pub fn Verdict.blames<T: Equal>(self, answer: T) -> Bool {
+  self is :agreed(winner) and answer != winner
+}
 
 // Whoever is blamed, two others agree against them.
-pub proof fn blame_needs_two_others(answers: [u64], suspect: Size) {
+pub proof fn blame_needs_two_others<T: Key + Copy>(answers: [T], suspect: Size) {
   require suspect < answers.size, vote(answers).blames(answers[suspect])
 
   claim any other in answers { other != answers[suspect] and votes_for(answers, other) >= 2 }
 }
 
 // If most cores are right, none of those is blamed, and all of the rest are.
-pub proof fn most_being_right_is_enough(answers: [u64], right: u64) {
+pub proof fn most_being_right_is_enough<T: Key + Copy>(answers: [T], right: T) {
   require answers.size >= 3, 2 * votes_for(answers, right) > answers.size
 
   claim every answer in answers { vote(answers).blames(answer) == (answer != right) }

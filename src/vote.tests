@@ -2,7 +2,7 @@ import random
 import tasks
 
 test vote {
-  []                    => :split
+  List<u64>()           => :split
   [7]                   => :split
   [7, 7]                => :agreed(7)
   [7, 8]                => :split
@@ -18,7 +18,7 @@ test vote {
 test "only a core that lost a vote is blamed" {
   expect Verdict.agreed(7).blames(8)
   expect not Verdict.agreed(7).blames(7)
-  expect not Verdict.split.blames(8)
+  expect not vote([7, 8]).blames(8)
 }
 
 // Counting all of these again for each core would take many times the limit.

@@ -127,7 +127,8 @@ proof fn chain_adds_up(
 
   spec next = earlier.stretch.next_chain()
   spec both = earlier.stretch.joined(next)
-  claim both.winning_sum() == earlier.stretch.winning_sum() + (next.job.winner(next.start) else 0)
+  claim both.winning_sum()
+    == earlier.stretch.winning_sum() + (next.job.winner(next.start)?.sum else 0)
   claim both.has_splits(splits)
   claim every id: CoreId { both.has_suspect(id, suspects.get(id)) }
 
