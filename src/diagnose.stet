@@ -34,6 +34,11 @@ pub spec fn is_first_difference(cluster: Cluster, blame: Blame, step: Count) -> 
     and result_at(suspect, blame.chain, step) != result_at(witness, blame.chain, step)
 }
 
+pub spec fn wrong_bits_at(cluster: Cluster, blame: Blame, step: Count) -> u64 {
+  result_at(cluster.faults_of(blame.suspect), blame.chain, step)
+    ^ result_at(blame.witness_faults(cluster, 0), blame.chain, step)
+}
+
 pub spec fn lone_fault(cluster: Cluster, blame: Blame) -> Fault? {
   [fault] = cluster.faults_of(blame.suspect) else return none
   are_witnesses_sound = every id in blame.witnesses { cluster.faults_of(id).is_empty() }
@@ -53,6 +58,14 @@ pub fn diagnose(cluster: Cluster, blame: Blame) -> Diagnosis? {
   // There is a test, and the step is the first whose result differs from the witnesses'.
   claim if blame.holds_in(cluster) and has_no_coincidence(cluster, blame) {
     result is some(diagnosis) and is_first_difference(cluster, blame, diagnosis.step)
+  }
+
+  // The test goes wrong in just the bits that that step did.
+  claim if result is some(diagnosis)
+      and blame.holds_in(cluster)
+      and has_no_coincidence(cluster, blame) {
+    diagnosis.test.suspect_answer ^ diagnosis.test.agreed_answer
+      == wrong_bits_at(cluster, blame, diagnosis.step)
   }
 
   // If the suspect has one fault and its witnesses have none, that's the fault that's described.

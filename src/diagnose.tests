@@ -1,7 +1,9 @@
+import sim
 import ./blame { compare }
 import ./chain { Chain }
 import ./helpers { cluster_with }
 import ./ops { Op }
+import ./trigger { Operand }
 
 fn first_blame(cluster: Cluster, chain: Chain) -> Blame {
   compare(cluster, chain).blames.first() else panic("the fault should strike")
@@ -41,4 +43,55 @@ test "shrinking doesn't swap the suspect's error for one that its witnesses shar
   diagnosis = diagnose(cluster, first_blame(cluster, Chain(1, 0, 100))) else panic("no test")
   expect diagnosis.test.operations == [Operation { op: :multiply, a: 8, b: 0 }]
   expect "{diagnosis.trigger}" == "a3=1"
+}
+
+// Its few triggering bits are low ones, so that faults overlap, and shrinking runs into others.
+fn crowded_fault(core: Size, flips: u64) -> Fault {
+  var trigger = Trigger {}
+  for _ in 0..1 + Sim.below(5) {
+    trigger.add(sim.one_of(Operand.all), u64(1) << Sim.below(4), Sim.below(3) == 0)
+  }
+
+  after: Op? = if Sim.below(4) == 0 { sim.one_of(Op.all) } else { none }
+  Fault { core, op: :add, trigger, flips, after }
+}
+
+// Those of the faults that strike in the first step where any does.
+fn first_to_strike(faults: [Fault], chain: Chain) -> List<Fault> {
+  var run = Run(Core.healthy(), chain), previous: Op? = none
+  for _ in 0..chain.length {
+    Operation { op, a, b } = run.step().0
+    struck = faults.filter(fault => fault.op == op and fault.damage(previous, a, b) != 0)
+    if not struck.is_empty() { return struck }
+    previous = op
+  }
+
+  []
+}
+
+// Each fault flips a bit of its own. Cores 0 to 2 share one, and are witnesses if it doesn't
+// strike.
+test "a diagnosis describes just the faults that made the first error" (seed: u64) {
+  own = List.filled_by(1 + Sim.below(4), bit => crowded_fault(8, u64(1) << bit))
+  others = crowded_fault(0, 1 << 63)
+  cluster = Cluster(9, own + List.filled_by(3, core => Fault { ..others, core }))
+  for number in 0..20 {
+    chain = Chain(seed, number, 40)
+    blame = compare(cluster, chain).blames.first_where(each => each.suspect == 8) else continue
+    diagnosis = diagnose(cluster, blame) else panic("no test")
+
+    var flips: u64 = 0, trigger = Trigger {}
+    struck = first_to_strike(own, chain)
+    for fault in struck {
+      flips |= fault.flips
+      for (operand, pattern) in [(Operand.a, fault.trigger.a), (Operand.b, fault.trigger.b)] {
+        trigger.add(operand, pattern.values, true)
+        trigger.add(operand, pattern.mask & ~pattern.values, false)
+      }
+    }
+
+    expect diagnosis.test.suspect_answer ^ diagnosis.test.agreed_answer == flips
+    expect diagnosis.trigger == trigger
+    expect (diagnosis.test.operations.size == 2) == struck.any(fault => fault.after is not none)
+  }
 }
