@@ -31,10 +31,12 @@
   the winners were right. It isn't printed if any chain had no winner.
 - A scan that has both a blame and a chain with no winner exits with 1, and reports both.
 - A suspect's witnesses are the first four cores, or fewer, that won the first vote that it lost.
-- Only a suspect's first error is diagnosed, even if it has several faults.
+- Only a suspect's first error is diagnosed, even if it has several faults. If two struck that
+  result together, the report has the wrong bits and triggering bits of both.
 - A short test starts on reset cores, and only its last result counts. While shrinking, it fails if
-  the suspect loses a vote among itself and its witnesses. `replay` asks every core.
-- A triggering bit is one whose flip alone makes the short test pass.
+  the suspect loses a vote among itself and its witnesses, with the first error's wrong bits.
+  `replay` asks every core.
+- A triggering bit is one whose flip alone puts any of the short test's wrong bits right.
 - If an error doesn't repeat outside its chain, the core is still named, but with no short test.
 - Faults that strike the same result flip each of their bits once. A fault can depend on b even in
   an operation that ignores b.

@@ -82,10 +82,11 @@ does on a chain.
 - It never loops forever. On the test that it ends with, the suspect gives one answer, and at least
   two witnesses give another.
 - Every suspect gets a test, and its first error is the first step whose result differs from the
-  first witness's. That's provided that no two of the cores involved have the same running signature
-  after different results.
-- The test stops failing if an operation before its last is dropped, or if any one bit is cleared.
-- The triggering bits are just those whose flip alone makes the test pass.
+  first witness's. The test has just that step's wrong bits. That's provided that no two of the cores
+  involved have the same running signature after different results.
+- The test no longer has those wrong bits if an operation before its last is dropped, or if any one
+  bit is cleared.
+- The triggering bits are just those whose flip alone puts a wrong bit right.
 - If the suspect has one fault and its witnesses have none, the operation, triggering bits and wrong
   bits are exactly that fault's. Finding its `after` is only tested.
 

@@ -52,7 +52,7 @@ pub fn diagnose(cluster: Cluster, blame: Blame) -> Diagnosis? {
   claim if result is some(diagnosis) { fails_on(Panel(cluster, blame), diagnosis.test) }
   claim if result is some(diagnosis) {
     is_minimal(Panel(cluster, blame), diagnosis.test.operations)
-      and is_trigger_of(diagnosis.trigger, Panel(cluster, blame), diagnosis.test.operations)
+      and is_trigger_of(diagnosis.trigger, Panel(cluster, blame), diagnosis.test)
   }
 
   // There is a test, and the step is the first whose result differs from the witnesses'.
@@ -78,6 +78,7 @@ pub fn diagnose(cluster: Cluster, blame: Blame) -> Diagnosis? {
   excerpt = excerpt_ending_at(step, panel.suspect, blame.chain)
   prove if blame.holds_in(cluster) and has_no_coincidence(cluster, blame) {
     panel.outvotes_suspect(excerpt)
+      and panel.error_in(excerpt) == wrong_bits_at(cluster, blame, step)
   } by {
     excerpt_fails(cluster, blame, panel, step, excerpt)
   }
@@ -150,6 +151,7 @@ proof fn excerpt_fails(
   require ends_at(excerpt, cluster.faults_of(blame.suspect), blame.chain, step)
 
   claim panel.outvotes_suspect(excerpt)
+  claim panel.error_in(excerpt) == wrong_bits_at(cluster, blame, step)
 
   (suspect, first) = (cluster.faults_of(blame.suspect), blame.witness_faults(cluster, 0))
   answer = result_at(first, blame.chain, step)

@@ -67,7 +67,7 @@ fn diagnosis_lines(diagnosis: Diagnosis) -> List<Text> {
   [
     field("operation", latest_first.join(", right after ")),
     field("trigger", if trigger.bit_count() > 0 { "{trigger}" } else { "no single bit matters" }),
-    field("wrong bits", bit_ranges(test.suspect_answer ^ test.agreed_answer).join(",")),
+    field("wrong bits", bit_ranges(test.wrong_bits()).join(",")),
     field("short test", test.operations.map(operation => "{operation}").join(" ")),
     field(
       "its result",

@@ -1,5 +1,5 @@
-// Makes a failing test as short and as simple as it can be while it still fails, and finds the bits
-// that it depends on. It only learns about the fault by trying tests.
+// Makes a failing test as short and as simple as it can be while it still fails in the same way,
+// and finds the bits that it depends on. It only learns about the fault by trying tests.
 part proofs/shrink
 
 import ./core { Core }
@@ -8,13 +8,18 @@ import ./ops { Op, Operation }
 import ./trial { FailingTest, Panel, fails_on, unanimous_witnesses_win }
 import ./trigger { Bit, Operand, Pattern, Trigger, has_bit }
 
-// It no longer fails if an operation before its last is dropped, or if one bit is cleared.
+spec fn changes_error(panel: Panel, operations: [Operation], changed: [Operation]) -> Bool {
+  panel.error_in(changed) != panel.error_in(operations)
+}
+
+// It no longer has the same wrong bits if an operation before its last is dropped, or if one bit is
+// cleared.
 pub spec fn is_minimal(panel: Panel, operations: [Operation]) -> Bool {
-  (every at in 0..operations.size - 1 { not panel.outvotes_suspect(operations.without(at)) })
+  (every at in 0..operations.size - 1 { changes_error(panel, operations, operations.without(at)) })
     and every position in 0..64 { needs_bits(panel, operations, u64(1) << position) }
 }
 
-// Clearing these bits in any one operand that has some of them stops the test from failing.
+// Clearing these bits in any one operand that has some of them changes the error.
 spec fn needs_bits(panel: Panel, operations: [Operation], bits: u64) -> Bool {
   every at in 0..operations.size {
     needs_bits_at(panel, operations, at, :a, bits)
@@ -31,19 +36,20 @@ spec fn needs_bits_at(
 ) -> Bool {
   operation = operations.get(at) else return true
   set_bits = (if operand is :a { operation.a } else { operation.b }) & bits
-  set_bits == 0 or not panel.outvotes_suspect(with_flip(operations, at, operand, set_bits))
+  set_bits == 0 or changes_error(panel, operations, with_flip(operations, at, operand, set_bits))
 }
 
 spec fn weight(operations: [Operation]) -> Int { operations.sum(each => 1 + each.a + each.b) }
 
 pub fn shrink(panel: Panel, take failing: FailingTest) -> FailingTest {
   proved require fails_on(panel, failing)
-  claim fails_on(panel, result)
+  claim fails_on(panel, result) and result.wrong_bits() == (old failing).wrong_bits()
   claim is_minimal(panel, result.operations)
   claim terminates
 
   var best = failing
   while first_simpler(panel, best) is some(simpler) {
+    invariant fails_on(panel, best) and best.wrong_bits() == (old failing).wrong_bits()
     decreases weight(best.operations)
 
     best = simpler
@@ -55,15 +61,20 @@ pub fn shrink(panel: Panel, take failing: FailingTest) -> FailingTest {
 // Each candidate has fewer operations or fewer set bits than `test`, so shrinking ends. Bigger
 // simplifications are tried first.
 fn first_simpler(panel: Panel, test: FailingTest) -> FailingTest? {
-  claim if result is some(simpler) { fails_on(panel, simpler) }
+  proved require fails_on(panel, test)
+  claim if result is some(simpler) {
+    fails_on(panel, simpler) and simpler.wrong_bits() == test.wrong_bits()
+  }
+
   claim if result is some(simpler) { weight(simpler.operations) < weight(test.operations) }
   claim if result is none { is_minimal(panel, test.operations) }
 
-  operations = test.operations
+  (operations, wrong_bits) = (test.operations, test.wrong_bits())
   for at in 0..operations.size - 1 {
-    invariant every done in 0..at { not panel.outvotes_suspect(operations.without(done)) }
+    invariant every done in 0..at { changes_error(panel, operations, operations.without(done)) }
 
-    if panel.try_test(operations[..at] + operations[at + 1..]) is some(shorter) { return shorter }
+    dropped = operations[..at] + operations[at + 1..]
+    if panel.try_to_repeat(dropped, wrong_bits) is some(shorter) { return shorter }
   }
 
   for tried, bits in clearing_masks {
@@ -86,9 +97,8 @@ fn first_simpler(panel: Panel, test: FailingTest) -> FailingTest? {
           clearing_lightens(operations, at, operand, bits)
         }
 
-        if panel.try_test(flipped(operations, at, operand, set_bits)) is some(simpler) {
-          return simpler
-        }
+        cleared = flipped(operations, at, operand, set_bits)
+        if panel.try_to_repeat(cleared, wrong_bits) is some(simpler) { return simpler }
       }
     }
   }
@@ -110,34 +120,32 @@ spec fn with_flip(operations: [Operation], at: Int, operand: Operand, bits: u64)
   )
 }
 
-// That bit's value in the last operation, if flipping it alone makes the suspect's answer win.
+// That bit's value in the last operation, if flipping it alone puts any of the wrong bits right.
 pub spec fn triggering_level(
   panel: Panel,
-  operations: [Operation],
+  test: FailingTest,
   operand: Operand,
   position: Bit,
 ) -> Bool? {
-  last = try operations.last()
-  if not panel.upholds_suspect(
-    with_flip(operations, operations.size - 1, operand, u64(1) << position)
-  ) {
-    return none
-  }
+  last = try test.operations.last()
+  changed = with_flip(test.operations, test.operations.size - 1, operand, u64(1) << position)
+  if not panel.is_right_in_any(changed, test.wrong_bits()) { return none }
 
   has_bit(if operand is :a { last.a } else { last.b }, position)
 }
 
-pub spec fn is_trigger_of(trigger: Trigger, panel: Panel, operations: [Operation]) -> Bool {
+pub spec fn is_trigger_of(trigger: Trigger, panel: Panel, test: FailingTest) -> Bool {
   every operand: Operand {
     every position in 0..64 {
-      trigger.level(operand, position) == triggering_level(panel, operations, operand, position)
+      trigger.level(operand, position) == triggering_level(panel, test, operand, position)
     }
   }
 }
 
-// The bits of the last operation that each make the test pass when they alone are flipped.
+// The bits of the last operation that each put a wrong bit right when they alone are flipped.
+// The test may still fail then, if the flip sets off another fault.
 pub fn triggering_bits(panel: Panel, test: FailingTest) -> Trigger {
-  claim is_trigger_of(result, panel, test.operations)
+  claim is_trigger_of(result, panel, test)
 
   last = test.operations.size - 1
   var trigger = Trigger {}
@@ -145,11 +153,7 @@ pub fn triggering_bits(panel: Panel, test: FailingTest) -> Trigger {
     invariant every each: Operand {
       every at in 0..64 {
         trigger.level(each, at)
-          == if Int(each) < done {
-            triggering_level(panel, test.operations, each, at)
-          } else {
-            none
-          }
+          == if Int(each) < done { triggering_level(panel, test, each, at) } else { none }
       }
     }
 
@@ -158,12 +162,12 @@ pub fn triggering_bits(panel: Panel, test: FailingTest) -> Trigger {
         every at in 0..64 {
           is_done = Int(each) < Int(operand) or (each == operand and at < position)
           trigger.level(each, at)
-            == if is_done { triggering_level(panel, test.operations, each, at) } else { none }
+            == if is_done { triggering_level(panel, test, each, at) } else { none }
         }
       }
 
       bit = u64(1) << position
-      if panel.passes(flipped(test.operations, last, operand, bit)) {
+      if panel.mends_any(flipped(test.operations, last, operand, bit), test.wrong_bits()) {
         trigger.add(operand, bit, value_of(test.operations[last], operand) & bit != 0)
       }
     }
@@ -216,7 +220,7 @@ pub proof fn one_fault_is_recovered(
   trigger: Trigger,
 ) {
   require has_one_fault(panel, fault), fails_on(panel, test)
-  require is_trigger_of(trigger, panel, test.operations)
+  require is_trigger_of(trigger, panel, test)
 
   claim describes(fault, test, trigger)
 

@@ -31,12 +31,12 @@ test "any fault shrinks to exactly what was planted" (
   expect triggering_bits(panel, short) == trigger
 }
 
-test "of two faults in one op, it settles on one" {
+test "if two faults struck together, it keeps both" {
   panel = panel_for(core_with(["core=0,op=add,a0=1,flip=8", "core=0,op=add,b1=1,flip=9"]))
   long = panel.try_test([Operation { op: :add, a: 255, b: 255 }]) else panic("both should strike")
   short = shrink(panel, long)
-  expect short.operations == [Operation { op: :add, a: 0, b: 2 }]
-  expect "{triggering_bits(panel, short)}" == "b1=1"
+  expect short.operations == [Operation { op: :add, a: 1, b: 2 }]
+  expect "{triggering_bits(panel, short)}" == "a0=1,b1=1"
 }
 
 test "a witness's own fault isn't taken for part of the trigger" {

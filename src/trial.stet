@@ -23,12 +23,14 @@ spec fn Panel.winner(self, operations: [Operation]) -> u64? {
   )
 }
 
-pub spec fn Panel.outvotes_suspect(self, operations: [Operation]) -> Bool {
-  @winner(operations) is some(winner) and winner != @suspect.last_result(operations)
+// The bits in which the suspect's answer differs from the winning one, or none if the vote is
+// split.
+pub spec fn Panel.error_in(self, operations: [Operation]) -> u64? {
+  (try @winner(operations)) ^ @suspect.last_result(operations)
 }
 
-pub spec fn Panel.upholds_suspect(self, operations: [Operation]) -> Bool {
-  @winner(operations) == @suspect.last_result(operations)
+pub spec fn Panel.outvotes_suspect(self, operations: [Operation]) -> Bool {
+  @winner(operations) is some(winner) and winner != @suspect.last_result(operations)
 }
 
 pub fn Panel.new(cluster: Cluster, blame: Blame) -> Panel {
@@ -49,11 +51,14 @@ pub type FailingTest {
 }
   claim @operations.size > 0
 
+pub fn FailingTest.wrong_bits(self) -> u64 { @suspect_answer ^ @agreed_answer }
+
 // The suspect gives one answer to the test, and at least two witnesses give another.
 pub spec fn fails_on(panel: Panel, test: FailingTest) -> Bool {
   test.suspect_answer != test.agreed_answer
     and panel.suspect.answer_to(test.operations) == test.suspect_answer
     and panel.witnesses.count(core => core.answer_to(test.operations) == test.agreed_answer) >= 2
+    and panel.winner(test.operations) == test.agreed_answer
 }
 
 // Returns none unless the suspect is outvoted.
@@ -69,12 +74,32 @@ pub fn Panel.try_test(self, operations: [Operation]) -> FailingTest? {
   FailingTest { operations, suspect_answer, agreed_answer }
 }
 
-// Whether the suspect's answer wins. If the vote is split, a test neither passes nor fails.
-pub fn Panel.passes(self, operations: [Operation]) -> Bool {
-  claim result == @upholds_suspect(operations)
+// Returns none unless the suspect is outvoted in just these bits. An error in others comes from
+// another fault, which may be a witness's.
+pub fn Panel.try_to_repeat(self, operations: [Operation], wrong_bits: u64) -> FailingTest? {
+  require operations.size > 0, wrong_bits != 0
+
+  claim if result is some(test) {
+    test.operations == operations and fails_on(self, test) and test.wrong_bits() == wrong_bits
+  }
+
+  claim (result is not none) == (@error_in(operations) == wrong_bits)
+
+  test = try @try_test(operations)
+  if test.wrong_bits() == wrong_bits { test } else { none }
+}
+
+// Whether the suspect gets any of these bits right. If the vote is split, nobody can tell.
+pub spec fn Panel.is_right_in_any(self, operations: [Operation], bits: u64) -> Bool {
+  @error_in(operations) is some(error) and error & bits != bits
+}
+
+pub fn Panel.mends_any(self, operations: [Operation], wrong_bits: u64) -> Bool {
+  claim result == @is_right_in_any(operations, wrong_bits)
 
   suspect_answer = @suspect.answer_to(operations)
-  @vote_on(operations, suspect_answer) == :agreed(suspect_answer)
+  :agreed(agreed_answer) = @vote_on(operations, suspect_answer) else return false
+  (agreed_answer ^ suspect_answer) & wrong_bits != wrong_bits
 }
 
 fn Panel.vote_on(self, operations: [Operation], suspect_answer: u64) -> Verdict<u64> {
@@ -92,5 +117,5 @@ pub proof fn unanimous_witnesses_win(panel: Panel, operations: [Operation], answ
   require every core in panel.witnesses { core.last_result(operations) == answer }
 
   claim panel.outvotes_suspect(operations) == (panel.suspect.last_result(operations) != answer)
-  claim panel.upholds_suspect(operations) == (panel.suspect.last_result(operations) == answer)
+  claim panel.error_in(operations) == answer ^ panel.suspect.last_result(operations)
 }

@@ -35,7 +35,7 @@ proof fn one_fault_decides(panel: Panel, fault: Fault, operations: [Operation]) 
   spec damage = last_damage(fault, panel.suspect, operations)
   claim every witness in panel.witnesses { witness.last_result(operations) == right }
   claim panel.suspect.last_result(operations) == right ^ damage
-  claim panel.upholds_suspect(operations) == (damage == 0)
+  claim panel.error_in(operations) == damage
 
   unanimous_witnesses_win(panel, operations, right)
 }
