@@ -95,3 +95,13 @@ test "a diagnosis describes just the faults that made the first error" (seed: u6
     expect (diagnosis.test.operations.size == 2) == struck.any(fault => fault.after is not none)
   }
 }
+
+test "nor is it swapped for a fault that flips the same bit, on the suspect or its witnesses" {
+  decoys = each([50][..], [0, 1, 2][..], [0, 1, 2, 3][..])
+    .map(core => { Fault.parse("core={core},op=mul,a0-63=0,b0-63=0,flip=12") })
+
+  cluster = Cluster(100, decoys + [Fault.parse("core=50,op=mul,a3=1,flip=12")])
+  diagnosis = diagnose(cluster, first_blame(cluster, Chain(1, 0, 100))) else panic("no test")
+  expect diagnosis.test.operations == [Operation { op: :multiply, a: 8, b: 0 }]
+  expect "{diagnosis.trigger}" == "a3=1"
+}
