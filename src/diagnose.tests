@@ -105,3 +105,30 @@ test "nor is it swapped for a fault that flips the same bit, on the suspect or i
   expect diagnosis.test.operations == [Operation { op: :multiply, a: 8, b: 0 }]
   expect "{diagnosis.trigger}" == "a3=1"
 }
+
+// The decoy flips the same bit on small operands, which shrinking heads for. It's in the suspect,
+// or in some or all of its witnesses.
+test "a short test keeps the first error's trigger, whatever it passes on the way" (seed: u64) {
+  fault = crowded_fault(8, 1)
+  decoy = Fault.parse("core=0,op=add,a{Sim.below(32)}-63=0,b{Sim.below(32)}-63=0,flip=0")
+  decoy_cores = each([8][..], [0, 1][..], [0, 1, 2][..], [0, 1, 2, 3][..])
+  cluster = Cluster(9, decoy_cores.map(core => Fault { ..decoy, core }) + [fault])
+  for number in 0..20 {
+    chain = Chain(seed, number, 40)
+    blame = compare(cluster, chain).blames.first_where(each => each.suspect == 8) else continue
+    diagnosis = diagnose(cluster, blame) else panic("no test")
+
+    // If the first error's own operands are within a bit of the decoy's, it's fairly involved.
+    first = Run(Core.healthy(), chain).resumed_to(diagnosis.step).step().0
+    ones =
+      (first.a & decoy.trigger.a.mask).count_ones() + (first.b & decoy.trigger.b.mask).count_ones()
+    if ones <= 1 { continue }
+
+    last = diagnosis.test.operations.last() else panic("an empty test")
+    expect fault.trigger.matches(last.a, last.b)
+    expect diagnosis.test.agreed_answer == last.op.compute(last.a, last.b)
+    expect diagnosis.trigger.a.mask & fault.trigger.a.mask == fault.trigger.a.mask
+    expect diagnosis.trigger.b.mask & fault.trigger.b.mask == fault.trigger.b.mask
+    if decoy_cores == [8] { expect diagnosis.trigger == fault.trigger }
+  }
+}
