@@ -34,9 +34,10 @@
 - Only a suspect's first error is diagnosed, even if it has several faults. If two struck that
   result together, the report has the wrong bits and triggering bits of both.
 - A short test starts on reset cores, and only its last result counts. While shrinking, it fails if
-  the suspect loses a vote among itself and its witnesses, with the first error's wrong bits.
-  `replay` asks every core.
-- A triggering bit is one whose flip alone puts any of the short test's wrong bits right.
+  the suspect loses a vote among itself and its witnesses, with the first error's wrong bits. It
+  keeps the triggering bits and previous op that the first error needed. `replay` asks every core.
+- A triggering bit is one whose flip alone, in the first error or in the short test, puts any of the
+  wrong bits right.
 - If an error doesn't repeat outside its chain, the core is still named, but with no short test.
 - Faults that strike the same result flip each of their bits once. A fault can depend on b even in
   an operation that ignores b.

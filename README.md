@@ -84,9 +84,10 @@ does on a chain.
 - Every suspect gets a test, and its first error is the first step whose result differs from the
   first witness's. The test has just that step's wrong bits. That's provided that no two of the cores
   involved have the same running signature after different results.
-- The test no longer has those wrong bits if an operation before its last is dropped, or if any one
-  bit is cleared.
-- The triggering bits are just those whose flip alone puts a wrong bit right.
+- The test keeps the operand bits and the previous op that the first error needed. Nothing else can
+  go: dropping an earlier operation, or clearing any other bit, loses those wrong bits.
+- The triggering bits are just those whose flip alone, in the first error or in the test, puts a
+  wrong bit right.
 - If the suspect has one fault and its witnesses have none, the operation, triggering bits and wrong
   bits are exactly that fault's. Finding its `after` is only tested.
 
@@ -112,6 +113,8 @@ rely on Stet's parallel loops giving a plain loop's results.
 - That real threads and vectors give the same report, with blames, ties, both or neither.
 - That one wrong bit at any step changes the chain's signature, even when later steps read it.
 - That ordinary errors don't hide each other, on ten million short chains for each op.
+- That a diagnosis describes the faults that made the first error, when the suspect has several or its
+  witnesses have their own.
 - That a vote among many cores is quick, however they disagree.
 - That a long scan or diagnosis fits in the same memory as a short one.
 

@@ -8,15 +8,18 @@ import ./fault { Fault }
 import ./model { agree_for, never_coincide, operation_at, result_at, same_results_same_state }
 import ./ops { Operation }
 import ./shrink {
-  describes, is_minimal, is_trigger_of, one_fault_is_recovered, shrink, triggering_bits,
+  Symptom, describes, is_minimal, one_fault_is_recovered, shrink, triggering_bits, triggering_level,
 }
 import ./trial { FailingTest, Panel, fails_on, unanimous_witnesses_win }
-import ./trigger { Trigger }
+import ./trigger { Operand, Trigger }
 
 // A fault may depend on what the core did just before, so the test starts with this many steps.
 const excerpt_size = 8
 
-pub data Diagnosis { step: Count, test: FailingTest, trigger: Trigger }
+pub data Diagnosis { step: Count, test: FailingTest, trigger: Trigger, origin: ProofOnly<Origin> }
+
+// What the test was shrunk from. This is only for the claims.
+pub data Origin { excerpt: FailingTest, symptom: Symptom }
 
 // The first witness's signature never matches the suspect's, or another witness's, by coincidence.
 pub spec fn has_no_coincidence(cluster: Cluster, blame: Blame) -> Bool {
@@ -50,9 +53,23 @@ pub spec fn lone_fault(cluster: Cluster, blame: Blame) -> Fault? {
 pub fn diagnose(cluster: Cluster, blame: Blame) -> Diagnosis? {
   claim terminates
   claim if result is some(diagnosis) { fails_on(Panel(cluster, blame), diagnosis.test) }
+
+  // The test is a simplest one with that step's symptom. The trigger has the bits of both.
   claim if result is some(diagnosis) {
-    is_minimal(Panel(cluster, blame), diagnosis.test.operations)
-      and is_trigger_of(diagnosis.trigger, Panel(cluster, blame), diagnosis.test)
+    panel = Panel(cluster, blame)
+    (excerpt, symptom) = (diagnosis.origin.excerpt, diagnosis.origin.symptom)
+    ends_at(excerpt.operations, cluster.faults_of(blame.suspect), blame.chain, diagnosis.step)
+      and fails_on(panel, excerpt)
+      and symptom.is_of(panel, excerpt)
+      and symptom.shows_in(panel, diagnosis.test.operations)
+      and is_minimal(panel, symptom, diagnosis.test.operations)
+      and every operand: Operand {
+        every position in 0..64 {
+          diagnosis.trigger.level(operand, position)
+            == (triggering_level(panel, excerpt, operand, position)
+              else triggering_level(panel, diagnosis.test, operand, position))
+        }
+      }
   }
 
   // There is a test, and the step is the first whose result differs from the witnesses'.
@@ -83,15 +100,22 @@ pub fn diagnose(cluster: Cluster, blame: Blame) -> Diagnosis? {
     excerpt_fails(cluster, blame, panel, step, excerpt)
   }
 
-  test = shrink(panel, try panel.try_test(excerpt))
-  trigger = triggering_bits(panel, test)
+  long_test = try panel.try_test(excerpt)
+  symptom = Symptom(panel, long_test)
+  spec origin = Origin { excerpt: long_test, symptom }
+  test = shrink(panel, symptom, long_test)
+
+  // Either can miss a bit, if another fault spoils the same result when that bit is flipped.
+  test_trigger = triggering_bits(panel, test)
+  trigger = symptom.trigger.joined(test_trigger)
   prove if lone_fault(cluster, blame) is some(fault) { describes(fault, test, trigger) } by {
     if lone_fault(cluster, blame) is some(fault) {
-      one_fault_is_recovered(panel, fault, test, trigger)
+      one_fault_is_recovered(panel, fault, origin.excerpt, symptom.trigger)
+      one_fault_is_recovered(panel, fault, test, test_trigger)
     }
   }
 
-  Diagnosis { step, test, trigger }
+  Diagnosis { step, test, trigger, origin: proof_only(origin) }
 }
 
 // No operations were kept, so this runs the chain again to see their operands.

@@ -8,27 +8,68 @@ import ./ops { Op, Operation }
 import ./trial { FailingTest, Panel, fails_on, unanimous_witnesses_win }
 import ./trigger { Bit, Operand, Pattern, Trigger, has_bit }
 
-spec fn changes_error(panel: Panel, operations: [Operation], changed: [Operation]) -> Bool {
-  panel.error_in(changed) != panel.error_in(operations)
+// What marks out one error. A test that fails in other bits, or without the operand bits and the
+// previous op that this error needed, has run into another fault, which may be a witness's.
+pub data Symptom { wrong_bits: u64, trigger: Trigger, after: Op? }
+
+fn op_before_last(operations: [Operation]) -> Op? { operations.get(operations.size - 2)?.op }
+
+fn Symptom.has_its_conditions(self, operations: [Operation]) -> Bool {
+  last = operations.last() else return false
+  @trigger.matches(last.a, last.b) and (@after is none or @after == op_before_last(operations))
 }
 
-// It no longer has the same wrong bits if an operation before its last is dropped, or if one bit is
-// cleared.
-pub spec fn is_minimal(panel: Panel, operations: [Operation]) -> Bool {
-  (every at in 0..operations.size - 1 { changes_error(panel, operations, operations.without(at)) })
-    and every position in 0..64 { needs_bits(panel, operations, u64(1) << position) }
+pub spec fn Symptom.is_of(self, panel: Panel, test: FailingTest) -> Bool {
+  fails_alone = panel.error_in(test.operations.last_items(1)) == @wrong_bits
+  @wrong_bits == test.wrong_bits()
+    and is_trigger_of(@trigger, panel, test)
+    and @after == if fails_alone { none } else { op_before_last(test.operations) }
 }
 
-// Clearing these bits in any one operand that has some of them changes the error.
-spec fn needs_bits(panel: Panel, operations: [Operation], bits: u64) -> Bool {
+pub spec fn Symptom.shows_in(self, panel: Panel, operations: [Operation]) -> Bool {
+  panel.outvotes_suspect(operations)
+    and panel.error_in(operations) == @wrong_bits
+    and @has_its_conditions(operations)
+}
+
+pub fn Symptom.new(panel: Panel, test: FailingTest) -> Symptom {
+  proved require fails_on(panel, test)
+  claim result.is_of(panel, test) and result.shows_in(panel, test.operations)
+
+  wrong_bits = test.wrong_bits()
+  fails_alone = panel.wrong_bits_in(test.operations.last_items(1)) == wrong_bits
+  after = if fails_alone { none } else { op_before_last(test.operations) }
+  Symptom { wrong_bits, trigger: triggering_bits(panel, test), after }
+}
+
+fn Symptom.try_to_repeat(self, panel: Panel, operations: [Operation]) -> FailingTest? {
+  require operations.size > 0
+
+  claim if result is some(test) { test.operations == operations and fails_on(panel, test) }
+  claim (result is not none) == @shows_in(panel, operations)
+
+  if not @has_its_conditions(operations) { return none }
+  test = try panel.try_test(operations)
+  if test.wrong_bits() == @wrong_bits { test } else { none }
+}
+
+// The symptom goes if an operation before the last is dropped, or if one bit is cleared.
+pub spec fn is_minimal(panel: Panel, symptom: Symptom, operations: [Operation]) -> Bool {
+  (every at in 0..operations.size - 1 { not symptom.shows_in(panel, operations.without(at)) })
+    and every position in 0..64 { needs_bits(panel, symptom, operations, u64(1) << position) }
+}
+
+// The symptom goes if these bits are cleared in any one operand that has some of them.
+spec fn needs_bits(panel: Panel, symptom: Symptom, operations: [Operation], bits: u64) -> Bool {
   every at in 0..operations.size {
-    needs_bits_at(panel, operations, at, :a, bits)
-      and needs_bits_at(panel, operations, at, :b, bits)
+    needs_bits_at(panel, symptom, operations, at, :a, bits)
+      and needs_bits_at(panel, symptom, operations, at, :b, bits)
   }
 }
 
 spec fn needs_bits_at(
   panel: Panel,
+  symptom: Symptom,
   operations: [Operation],
   at: Int,
   operand: Operand,
@@ -36,20 +77,19 @@ spec fn needs_bits_at(
 ) -> Bool {
   operation = operations.get(at) else return true
   set_bits = (if operand is :a { operation.a } else { operation.b }) & bits
-  set_bits == 0 or changes_error(panel, operations, with_flip(operations, at, operand, set_bits))
+  set_bits == 0 or not symptom.shows_in(panel, with_flip(operations, at, operand, set_bits))
 }
 
 spec fn weight(operations: [Operation]) -> Int { operations.sum(each => 1 + each.a + each.b) }
 
-pub fn shrink(panel: Panel, take failing: FailingTest) -> FailingTest {
-  proved require fails_on(panel, failing)
-  claim fails_on(panel, result) and result.wrong_bits() == (old failing).wrong_bits()
-  claim is_minimal(panel, result.operations)
+pub fn shrink(panel: Panel, symptom: Symptom, take failing: FailingTest) -> FailingTest {
+  proved require fails_on(panel, failing) and symptom.shows_in(panel, failing.operations)
+  claim fails_on(panel, result) and symptom.shows_in(panel, result.operations)
+  claim is_minimal(panel, symptom, result.operations)
   claim terminates
 
   var best = failing
-  while first_simpler(panel, best) is some(simpler) {
-    invariant fails_on(panel, best) and best.wrong_bits() == (old failing).wrong_bits()
+  while first_simpler(panel, symptom, best) is some(simpler) {
     decreases weight(best.operations)
 
     best = simpler
@@ -60,35 +100,34 @@ pub fn shrink(panel: Panel, take failing: FailingTest) -> FailingTest {
 
 // Each candidate has fewer operations or fewer set bits than `test`, so shrinking ends. Bigger
 // simplifications are tried first.
-fn first_simpler(panel: Panel, test: FailingTest) -> FailingTest? {
-  proved require fails_on(panel, test)
+fn first_simpler(panel: Panel, symptom: Symptom, test: FailingTest) -> FailingTest? {
   claim if result is some(simpler) {
-    fails_on(panel, simpler) and simpler.wrong_bits() == test.wrong_bits()
+    fails_on(panel, simpler) and symptom.shows_in(panel, simpler.operations)
   }
 
   claim if result is some(simpler) { weight(simpler.operations) < weight(test.operations) }
-  claim if result is none { is_minimal(panel, test.operations) }
+  claim if result is none { is_minimal(panel, symptom, test.operations) }
 
-  (operations, wrong_bits) = (test.operations, test.wrong_bits())
+  operations = test.operations
   for at in 0..operations.size - 1 {
-    invariant every done in 0..at { changes_error(panel, operations, operations.without(done)) }
+    invariant every done in 0..at { not symptom.shows_in(panel, operations.without(done)) }
 
     dropped = operations[..at] + operations[at + 1..]
-    if panel.try_to_repeat(dropped, wrong_bits) is some(shorter) { return shorter }
+    if symptom.try_to_repeat(panel, dropped) is some(shorter) { return shorter }
   }
 
   for tried, bits in clearing_masks {
-    invariant every mask in clearing_masks[..tried] { needs_bits(panel, operations, mask) }
+    invariant every mask in clearing_masks[..tried] { needs_bits(panel, symptom, operations, mask) }
 
     for at, operation in operations {
       invariant every done in 0..at {
-        needs_bits_at(panel, operations, done, :a, bits)
-          and needs_bits_at(panel, operations, done, :b, bits)
+        needs_bits_at(panel, symptom, operations, done, :a, bits)
+          and needs_bits_at(panel, symptom, operations, done, :b, bits)
       }
 
       for done, operand in Operand.all {
         invariant every each in Operand.all[..done] {
-          needs_bits_at(panel, operations, at, each, bits)
+          needs_bits_at(panel, symptom, operations, at, each, bits)
         }
 
         set_bits = value_of(operation, operand) & bits
@@ -98,7 +137,7 @@ fn first_simpler(panel: Panel, test: FailingTest) -> FailingTest? {
         }
 
         cleared = flipped(operations, at, operand, set_bits)
-        if panel.try_to_repeat(cleared, wrong_bits) is some(simpler) { return simpler }
+        if symptom.try_to_repeat(panel, cleared) is some(simpler) { return simpler }
       }
     }
   }
@@ -129,7 +168,8 @@ pub spec fn triggering_level(
 ) -> Bool? {
   last = try test.operations.last()
   changed = with_flip(test.operations, test.operations.size - 1, operand, u64(1) << position)
-  if not panel.is_right_in_any(changed, test.wrong_bits()) { return none }
+  error = try panel.error_in(changed)
+  if error & test.wrong_bits() == test.wrong_bits() { return none }
 
   has_bit(if operand is :a { last.a } else { last.b }, position)
 }
@@ -145,11 +185,14 @@ pub spec fn is_trigger_of(trigger: Trigger, panel: Panel, test: FailingTest) -> 
 // The bits of the last operation that each put a wrong bit right when they alone are flipped.
 // The test may still fail then, if the flip sets off another fault.
 pub fn triggering_bits(panel: Panel, test: FailingTest) -> Trigger {
+  spec operation = test.operations[test.operations.size - 1]
   claim is_trigger_of(result, panel, test)
+  claim result.matches(operation.a, operation.b)
 
   last = test.operations.size - 1
   var trigger = Trigger {}
   for done, operand in Operand.all {
+    invariant trigger.matches(operation.a, operation.b)
     invariant every each: Operand {
       every at in 0..64 {
         trigger.level(each, at)
@@ -158,6 +201,7 @@ pub fn triggering_bits(panel: Panel, test: FailingTest) -> Trigger {
     }
 
     for position in 0..64 {
+      invariant trigger.matches(operation.a, operation.b)
       invariant every each: Operand {
         every at in 0..64 {
           is_done = Int(each) < Int(operand) or (each == operand and at < position)
@@ -167,7 +211,9 @@ pub fn triggering_bits(panel: Panel, test: FailingTest) -> Trigger {
       }
 
       bit = u64(1) << position
-      if panel.mends_any(flipped(test.operations, last, operand, bit), test.wrong_bits()) {
+      if panel.wrong_bits_in(flipped(test.operations, last, operand, bit)) is some(error)
+          and error & test.wrong_bits() != test.wrong_bits() {
+        proof bit_is_all_or_nothing(value_of(operation, operand), position)
         trigger.add(operand, bit, value_of(test.operations[last], operand) & bit != 0)
       }
     }

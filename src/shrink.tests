@@ -21,7 +21,7 @@ test "any fault shrinks to exactly what was planted" (
   after: Op? = if needs_before { before.op } else { none }
   panel = panel_for(Core([Fault { core: 0, op: failing.op, trigger, flips: 4, after }]))
   long = panel.try_test(clutter + [before, failing]) else panic("the fault should strike")
-  short = shrink(panel, long)
+  short = shrink(panel, Symptom(panel, long), long)
 
   var expected = List<Operation>()
   if needs_before { expected.push(Operation { op: before.op, a: 0, b: 0 }) }
@@ -34,7 +34,7 @@ test "any fault shrinks to exactly what was planted" (
 test "if two faults struck together, it keeps both" {
   panel = panel_for(core_with(["core=0,op=add,a0=1,flip=8", "core=0,op=add,b1=1,flip=9"]))
   long = panel.try_test([Operation { op: :add, a: 255, b: 255 }]) else panic("both should strike")
-  short = shrink(panel, long)
+  short = shrink(panel, Symptom(panel, long), long)
   expect short.operations == [Operation { op: :add, a: 1, b: 2 }]
   expect "{triggering_bits(panel, short)}" == "a0=1,b1=1"
 }
@@ -46,5 +46,5 @@ test "a witness's own fault isn't taken for part of the trigger" {
   }
 
   long = panel.try_test([Operation { op: :add, a: 255, b: 255 }]) else panic("it should strike")
-  expect "{triggering_bits(panel, shrink(panel, long))}" == "b1=1"
+  expect "{triggering_bits(panel, shrink(panel, Symptom(panel, long), long))}" == "b1=1"
 }

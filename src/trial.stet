@@ -74,32 +74,13 @@ pub fn Panel.try_test(self, operations: [Operation]) -> FailingTest? {
   FailingTest { operations, suspect_answer, agreed_answer }
 }
 
-// Returns none unless the suspect is outvoted in just these bits. An error in others comes from
-// another fault, which may be a witness's.
-pub fn Panel.try_to_repeat(self, operations: [Operation], wrong_bits: u64) -> FailingTest? {
-  require operations.size > 0, wrong_bits != 0
-
-  claim if result is some(test) {
-    test.operations == operations and fails_on(self, test) and test.wrong_bits() == wrong_bits
-  }
-
-  claim (result is not none) == (@error_in(operations) == wrong_bits)
-
-  test = try @try_test(operations)
-  if test.wrong_bits() == wrong_bits { test } else { none }
-}
-
-// Whether the suspect gets any of these bits right. If the vote is split, nobody can tell.
-pub spec fn Panel.is_right_in_any(self, operations: [Operation], bits: u64) -> Bool {
-  @error_in(operations) is some(error) and error & bits != bits
-}
-
-pub fn Panel.mends_any(self, operations: [Operation], wrong_bits: u64) -> Bool {
-  claim result == @is_right_in_any(operations, wrong_bits)
+// Returns 0 if the suspect's answer wins, and none if the vote is split.
+pub fn Panel.wrong_bits_in(self, operations: [Operation]) -> u64? {
+  claim result == @error_in(operations)
 
   suspect_answer = @suspect.answer_to(operations)
-  :agreed(agreed_answer) = @vote_on(operations, suspect_answer) else return false
-  (agreed_answer ^ suspect_answer) & wrong_bits != wrong_bits
+  :agreed(agreed_answer) = @vote_on(operations, suspect_answer) else return none
+  agreed_answer ^ suspect_answer
 }
 
 fn Panel.vote_on(self, operations: [Operation], suspect_answer: u64) -> Verdict<u64> {

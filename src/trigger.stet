@@ -44,6 +44,14 @@ pub fn Trigger.add(edit self, operand: Operand, bits: u64, is_set: Bool) {
     }
   }
 
+  // Operands that meet the new condition still match.
+  claim every a: u64 {
+    every b: u64 {
+      meets_it = (if operand is :a { a } else { b }) & bits == if is_set { bits } else { 0 }
+      if (old self).matches(a, b) and meets_it { @matches(a, b) }
+    }
+  }
+
   edit pattern = match operand {
     :a => @a
     :b => @b
@@ -51,6 +59,22 @@ pub fn Trigger.add(edit self, operand: Operand, bits: u64, is_set: Bool) {
 
   pattern.mask |= bits
   pattern.values = if is_set { pattern.values | bits } else { pattern.values & ~bits }
+}
+
+// Has the conditions of both. Where they name the same bit, this one's stands.
+pub fn Trigger.joined(self, other: Trigger) -> Trigger {
+  claim every operand: Operand {
+    every position in 0..64 {
+      result.level(operand, position)
+        == (@level(operand, position) else other.level(operand, position))
+    }
+  }
+
+  Trigger { a: @a.joined(other.a), b: @b.joined(other.b) }
+}
+
+fn Pattern.joined(self, other: Pattern) -> Pattern {
+  Pattern { mask: @mask | other.mask, values: (@values & @mask) | (other.values & ~@mask) }
 }
 
 pub Trigger is Shown {

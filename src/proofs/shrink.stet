@@ -49,3 +49,7 @@ proof fn flip_breaks_match(pattern: Pattern, word: u64, position: Bit) {
     has_bit(word, position) == has_bit(pattern.values, position)
   }
 }
+
+proof fn bit_is_all_or_nothing(word: u64, position: Bit) {
+  claim word & (u64(1) << position) == 0 or word & (u64(1) << position) == u64(1) << position
+}
