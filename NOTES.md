@@ -6,10 +6,19 @@
   agree, and a four-step one names the core but finds no short test. We know of no way to hide a
   single wrong result, as rule 5 forbids, but can't rule one out either. To be sure, the cores would
   have to be compared at every step, and not by their signatures.
+- **Are four witnesses enough to judge a short test?** If several of them share a fault that flips the
+  same bit of the same op as the suspect's, and that the blamed chain never met, they can outvote the
+  truth. The right core is still named, but its trigger can gain or lose a bit, and at worst its test
+  is one that it gets right, as `replay` then shows. The known gap in src/diagnose.tests has this,
+  with 96 of 100 cores healthy. Asking every core would mend it, but diagnosing would then take time
+  in proportion to the suspects times the cores.
 - **Is "two others agree against it" enough for blame?** SPEC.md only says that it's needed. Two
   cores with the same fault also agree against every healthy core. So we ask for more: those who
   agree must be the largest group, with no tie. A healthy core can still be blamed if the largest
-  group all give the same wrong answer, since the finder has nothing to go by but the cores.
+  group all give the same wrong answer, since the finder has nothing to go by but the cores. That
+  group needn't be a majority: of 8 cores, 3 with one fault get 2 healthy ones blamed if the other 3
+  have faults that differ, and the signature that's printed is then wrong too. Asking for a majority
+  would call that a tie, but would also name nobody when most cores have faults that differ.
 - **Does a fault strike every time that its data comes up?** We take "occasionally" to mean that the
   data is rare. A fault that comes and goes on the same data, as with heat, isn't simulated.
 
@@ -18,8 +27,8 @@
 2. While most cores give the right answer, none that gave it is blamed, and all the others are.
 3. Every shortened test was actually seen to fail.
 4. A seed always produces the same operations and healthy signature, on any number of threads.
-5. One wrong result never goes unnoticed: it always changes the chain's signature. (See the first open
-   question.)
+5. One wrong result never goes unnoticed: it always changes the chain's signature. (This is only
+   partly assured. See the first open question.)
 6. A run keeps only a few signatures, so a longer one takes no more memory.
 
 ## Other rules

@@ -38,6 +38,8 @@ Each command's `--help` has its options.
 | 1 | A core is blamed |
 | 2 | The command line is wrong |
 | 3 | Cores disagree, but no answer won, so nobody is blamed |
+| 101 | Its output couldn't be written, or it has a bug |
+| 102 | It ran out of memory, as it may with billions of cores |
 
 ## Faults
 | Term | Meaning |
@@ -80,12 +82,13 @@ does on a chain.
 
 **A diagnosis**
 - It never loops forever. On the test that it ends with, the suspect gives one answer, and at least
-  two witnesses give another.
+  two witnesses give another. Only the witnesses are asked, so **a fault that several of them share
+  can mislead it**. See the second open question in NOTES.md.
 - Every suspect gets a test, and its first error is the first step whose result differs from the
   first witness's. The test has just that step's wrong bits. That's provided that no two of the cores
   involved have the same running signature after different results.
 - The test keeps the operand bits and the previous op that the first error needed. Nothing else can
-  go: dropping an earlier operation, or clearing any other bit, loses those wrong bits.
+  go: dropping any other earlier operation, or clearing any other bit, loses those wrong bits.
 - The triggering bits are just those whose flip alone, in the first error or in the test, puts a
   wrong bit right.
 - If the suspect has one fault and its witnesses have none, the operation, triggering bits and wrong
@@ -113,8 +116,8 @@ rely on Stet's parallel loops giving a plain loop's results.
 - That real threads and vectors give the same report, with blames, ties, both or neither.
 - That one wrong bit at any step changes the chain's signature, even when later steps read it.
 - That ordinary errors don't hide each other, on ten million short chains for each op.
-- That a diagnosis describes the faults that made the first error, when the suspect has several or its
-  witnesses have their own.
+- That a diagnosis describes the faults that made the first error, when the suspect has several, or
+  its witnesses have their own that flip other bits.
 - That a vote among many cores is quick, however they disagree.
 - That a long scan or diagnosis fits in the same memory as a short one.
 

@@ -132,3 +132,12 @@ test "a short test keeps the first error's trigger, whatever it passes on the wa
     if decoy_cores == [8] { expect diagnosis.trigger == fault.trigger }
   }
 }
+
+// It's kept as the evidence for an open question in NOTES.md.
+test "a known gap: witnesses that share a fault on the suspect's wrong bit mislead a diagnosis" {
+  (shared_trigger, found) = each(("a32-63=0", "a3=1,a63=1"), ("a3=0", ""))
+  shared_faults = [0, 1, 2].map(core => Fault.parse("core={core},op=mul,{shared_trigger},flip=12"))
+  cluster = Cluster(100, shared_faults + [Fault.parse("core=50,op=mul,a3=1,flip=12")])
+  diagnosis = diagnose(cluster, first_blame(cluster, Chain(1, 0, 18))) else panic("no test")
+  expect "{diagnosis.trigger}" == found
+}
