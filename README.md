@@ -83,7 +83,7 @@ does on a chain.
 **A diagnosis**
 - It never loops forever. On the test that it ends with, the suspect gives one answer, and at least
   two witnesses give another. Only the witnesses are asked, so **a fault that several of them share
-  can mislead it**. See the second open question in NOTES.md.
+  can mislead it**.
 - Every suspect gets a test, and its first error is the first step whose result differs from the
   first witness's. The test has just that step's wrong bits. That's provided that no two of the cores
   involved have the same running signature after different results.
@@ -99,7 +99,7 @@ does on a chain.
 - Its first wrong result always changes its running signature. That lasts to the chain's end if no
   later result differs. But later results usually do differ, since they read the wrong one, and
   it isn't proved that their changes never cancel it out. **Two faults can be crafted to hide each
-  other**, and the scan then misses them. See the first open question in NOTES.md.
+  other**, and the scan then misses them.
 
 **Memory**
 - A step allocates nothing, alone or in vector code. A tally keeps at most one entry for each core,

@@ -54,7 +54,7 @@ test "a wrong result isn't canceled out by the later ones that read it" {
   expect at_the_end[0] != at_the_end[1]
 }
 
-// It's kept as the evidence for an open question in NOTES.md.
+// It's kept as the evidence for the limit in rule 5 of NOTES.md.
 test "a known gap: two wrong results can be crafted to cancel out" {
   (cluster, chain) = (Cluster(2, canceling_pair), Chain(11, 0, 2))
   expect wrong_steps(cluster.core(1), chain) == [0, 1]

@@ -133,7 +133,7 @@ test "a short test keeps the first error's trigger, whatever it passes on the wa
   }
 }
 
-// It's kept as the evidence for an open question in NOTES.md.
+// It's kept as the evidence for the limit on a scan's witnesses that README.md states.
 test "a known gap: witnesses that share a fault on the suspect's wrong bit mislead a diagnosis" {
   (shared_trigger, found) = each(("a32-63=0", "a3=1,a63=1"), ("a3=0", ""))
   shared_faults = [0, 1, 2].map(core => Fault.parse("core={core},op=mul,{shared_trigger},flip=12"))
