@@ -11,7 +11,7 @@ import ./shrink {
   Symptom, describes, is_minimal, one_fault_is_recovered, shrink, triggering_bits, triggering_level,
 }
 import ./trial { FailingTest, Panel, fails_on, unanimous_witnesses_win }
-import ./trigger { Operand, Trigger }
+import ./trigger { Operand, Trigger, has_bit }
 
 // A fault may depend on what the core did just before, so the test starts with this many steps.
 const excerpt_size = 8
@@ -54,7 +54,8 @@ pub fn diagnose(cluster: Cluster, blame: Blame) -> Diagnosis? {
   claim terminates
   claim if result is some(diagnosis) { fails_on(Panel(cluster, blame), diagnosis.test) }
 
-  // The test is a simplest one with that step's symptom. The trigger has the bits of both.
+  // The test is a simplest one with that step's symptom. The trigger has the bits of both, apart
+  // from any that aren't true of that step.
   claim if result is some(diagnosis) {
     panel = Panel(cluster, blame)
     (excerpt, symptom) = (diagnosis.origin.excerpt, diagnosis.origin.symptom)
@@ -65,11 +66,19 @@ pub fn diagnose(cluster: Cluster, blame: Blame) -> Diagnosis? {
       and is_minimal(panel, symptom, diagnosis.test.operations)
       and every operand: Operand {
         every position in 0..64 {
-          diagnosis.trigger.level(operand, position)
-            == (triggering_level(panel, excerpt, operand, position)
-              else triggering_level(panel, diagnosis.test, operand, position))
+          error = excerpt.operations[excerpt.operations.size - 1]
+          actual = has_bit(if operand is :a { error.a } else { error.b }, position)
+          level = triggering_level(panel, excerpt, operand, position)
+            else triggering_level(panel, diagnosis.test, operand, position)
+          diagnosis.trigger.level(operand, position) == if level == actual { level } else { none }
         }
       }
+  }
+
+  // The trigger is true of the operands that the suspect had at that step.
+  claim if result is some(diagnosis) {
+    error = operation_at(cluster.faults_of(blame.suspect), blame.chain, diagnosis.step)
+    diagnosis.trigger.matches(error.a, error.b)
   }
 
   // There is a test, and the step is the first whose result differs from the witnesses'.
@@ -105,9 +114,11 @@ pub fn diagnose(cluster: Cluster, blame: Blame) -> Diagnosis? {
   spec origin = Origin { excerpt: long_test, symptom }
   test = shrink(panel, symptom, long_test)
 
-  // Either can miss a bit, if another fault spoils the same result when that bit is flipped.
+  // Either can miss a bit, if another fault spoils the same result when that bit is flipped. And
+  // the test can depend on a bit that shrinking cleared, which the error then didn't need.
   test_trigger = triggering_bits(panel, test)
-  trigger = symptom.trigger.joined(test_trigger)
+  error = excerpt[excerpt.size - 1]
+  trigger = symptom.trigger.joined(test_trigger).true_of(error.a, error.b)
   prove if lone_fault(cluster, blame) is some(fault) { describes(fault, test, trigger) } by {
     if lone_fault(cluster, blame) is some(fault) {
       one_fault_is_recovered(panel, fault, origin.excerpt, symptom.trigger)

@@ -162,6 +162,31 @@ test "if bisecting is misled, the core is still named, with no short test" with 
   })
 }
 
+// Core 1's fault only joins in when b1 is set. It's clear in the short test, but not in the error.
+test "a trigger leaves out a bit that isn't true of the first error" with scenarios {
+  with_tool(() => {
+    faults = "-f core=0,op=copyrev,flip=0 -f core=1,op=copyrev,a3=0,b1=1,b3=0,flip=0"
+    expect run_command("scan --cores 3 --seed 0 --chains 1 --steps 7 {faults}") == CommandResult {
+      exit_code: 1,
+      stdout: """
+        3 cores each ran 1 chain of 7 operations, from seed 0.
+        Found 1 suspect. The cores that won the votes give signature f2be526acbb9a878.
+
+        Suspect: core 0
+          outvoted     on 1 chain
+          witnesses    cores 1, 2
+          first error  chain 0, step 1
+          operation    copyrev
+          trigger      no single bit matters
+          wrong bits   0
+          short test   copyrev:0x0:0x0
+          its result   0x1, against the witnesses' 0x0
+
+        """,
+    }
+  })
+}
+
 test "the short tests fail again when they're replayed" with scenarios {
   with_tool(() => {
     expect run_command("replay {two_faults} div:0x0:0x0 copy:0x0:0x0")

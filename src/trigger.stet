@@ -77,6 +77,25 @@ fn Pattern.joined(self, other: Pattern) -> Pattern {
   Pattern { mask: @mask | other.mask, values: (@values & @mask) | (other.values & ~@mask) }
 }
 
+// Leaves out each condition that these operands don't meet.
+pub fn Trigger.true_of(self, a: u64, b: u64) -> Trigger {
+  claim result.matches(a, b)
+  claim every operand: Operand {
+    every position in 0..64 {
+      level = has_bit(if operand is :a { a } else { b }, position)
+      result.level(operand, position)
+        == if @level(operand, position) == level { level } else { none }
+    }
+  }
+
+  Trigger { a: @a.true_of(a), b: @b.true_of(b) }
+}
+
+fn Pattern.true_of(self, word: u64) -> Pattern {
+  mask = @mask & ~(@values ^ word)
+  Pattern { mask, values: word & mask }
+}
+
 pub Trigger is Shown {
   fn text(self) -> Text { (@a.terms("a") + @b.terms("b")).join(",") }
 }

@@ -30,3 +30,12 @@ test "a trigger needs all of its bits, and ignores the others" {
   expect not trigger.matches(0b0111, 0)
   expect not trigger.matches(0b1000, 0x8000)
 }
+
+test "only the conditions that the operands meet are true of them" {
+  var trigger = Trigger {}
+  trigger.add(:a, 0b0011, true)
+  trigger.add(:b, 0b1100, false)
+  expect trigger.true_of(0b1111, 0b0011) == trigger
+  expect "{trigger.true_of(0b0110, 0b0110)}" == "a1=1,b3=0"
+  expect trigger.true_of(0b1100, 0b1100) == Trigger {}
+}
