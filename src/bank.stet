@@ -91,6 +91,18 @@ pub simd fn Bank.signatures(self, chain: Chain) -> [Signature; lane_count] {
   signatures
 }
 
+pub fn Bank.is_struck(self, previous: Op?, operation: Operation) -> Bool {
+  @faults[Int(operation.op)].any(fault => fault.damage(previous, operation.a, operation.b) != 0)
+}
+
+// What each lane gives when they all have the same operation to do.
+pub fn Bank.answers_to(self, previous: Op?, operation: Operation) -> [u64; lane_count] {
+  Operation { op, a, b } = operation
+  var answers: Row = [op.compute(a, b); lane_count]
+  spoil(edit answers, @faults[Int(op)], previous, [a; lane_count], [b; lane_count])
+  answers
+}
+
 // Each arm names its op, so that it compiles to that op's vector instructions and nothing else.
 inline fn compute(op: Op, a: Row, b: Row) -> Row {
   claim every lane in 0..lane_count { result[lane] == op.compute(a[lane], b[lane]) }

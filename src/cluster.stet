@@ -4,6 +4,7 @@ import ./chain { Chain }
 import ./core { Core }
 import ./fault { CoreId, Fault }
 import ./model { final_signature }
+import ./ops { Op, Operation }
 import ./signature { Signature }
 
 // As in Core, the faults are private, so that the finder can't look them up.
@@ -85,4 +86,29 @@ pub fn Cluster.signatures(self, chain: Chain) -> List<Signature> {
 
   signatures.truncate(@size)  // The last bank may have lanes to spare.
   signatures
+}
+
+// What the cores give for one operation. They nearly always agree, and that takes no list.
+pub type Answers = unanimous(u64) | by_core(List<u64>)
+
+// Gives the same operation to every core, right after the op `previous`.
+pub fn Cluster.answers_to(self, previous: Op?, operation: Operation) -> Answers {
+  right = operation.op.compute(operation.a, operation.b)
+  if not @faulty_banks.any((_, bank) => bank.is_struck(previous, operation)) {
+    return :unanimous(right)
+  }
+
+  var answers = List<u64>()
+  for number in 0..@size.ceil_div(lane_count) {
+    answers.extend(
+      if @faulty_banks.get(number) is some(bank) {
+        bank.answers_to(previous, operation)
+      } else {
+        [right; lane_count]
+      }
+    )
+  }
+
+  answers.truncate(@size)
+  :by_core(answers)
 }
