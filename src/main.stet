@@ -13,6 +13,7 @@ import ./ops { Operation }
 import ./planting { random_faults }
 import ./report
 import ./scan { scan }
+import ./survey { survey }
 import ./tally { Workload }
 import ./vote { vote }
 
@@ -20,7 +21,8 @@ import ./vote { vote }
 // A FAULT is like core=5,op=mul,a3=1,b8-15=0,flip=12, and may have after=OP too.
 // The ops are add sub mul mulh div and or xor rotl copy copylo copyrev.
 type Command =
-  | scan(ScanOptions)  // compare the cores, and name any that are outvoted
+  | scan(ScanOptions)   // compare the cores, and name any that are outvoted
+  | audit(ScanOptions)  // vote on every step, and list each suspect's faults
   // run a short test, such as mul:0x8:0x0, on every core
   | replay(operations: TestWords, ReplayOptions)
   | list(ListOptions)  // print a chain's operations, with a healthy core's results
@@ -79,6 +81,16 @@ fn make_cluster(size: CoreCount, faults: [Fault]) -> Cluster {
   }
 }
 
+// Plants the faults, says which were made up, and limits the threads.
+fn set_up(options: ScanOptions) -> (Cluster, Workload) {
+  planted = random_faults(options.seed, options.cores, options.plant)
+  cluster = make_cluster(options.cores, parse_faults(options.faults) + planted)
+  for fault in planted { Console.print("Planted --fault {fault}") }
+  if options.threads is some(threads) { cores.at_most(threads) }
+
+  (cluster, Workload { seed: options.seed, chains: options.chains, steps: options.steps })
+}
+
 fn run_scan(options: ScanOptions) -> u8 {
   // Each suspect that's reported is the tally's, and comes with its own diagnosis.
   claim before report.suspect_lines(suspect, diagnosis) {
@@ -100,12 +112,7 @@ fn run_scan(options: ScanOptions) -> u8 {
     }
   }
 
-  planted = random_faults(options.seed, options.cores, options.plant)
-  cluster = make_cluster(options.cores, parse_faults(options.faults) + planted)
-  for fault in planted { Console.print("Planted --fault {fault}") }
-  if options.threads is some(threads) { cores.at_most(threads) }
-
-  workload = Workload { seed: options.seed, chains: options.chains, steps: options.steps }
+  (cluster, workload) = set_up(options)
   tally = scan(cluster, workload, cores.count())
   Console.print(report.workload_line(cluster.size, workload))
   Console.print(report.outcome_line(tally))
@@ -119,6 +126,18 @@ fn run_scan(options: ScanOptions) -> u8 {
   }
 
   exit_code(not suspects.is_empty(), tally.splits is not none)
+}
+
+fn run_audit(options: ScanOptions) -> u8 {
+  (cluster, workload) = set_up(options)
+  found = survey(cluster, workload)
+  Console.print(report.workload_line(cluster.size, workload))
+  Console.print(report.audit_outcome_line(found))
+  for core in found.suspects.keys().sorted() {
+    Console.print("\n" + report.audit_suspect_lines(core, found.suspects[core]).join("\n"))
+  }
+
+  exit_code(not found.suspects.is_empty(), found.splits.count > 0)
 }
 
 fn run_replay(words: TestWords, options: ReplayOptions) -> u8 {
@@ -147,6 +166,7 @@ fn run_list(options: ListOptions) -> u8 {
 fn dispatch(command: Command) -> u8 {
   match command {
     :scan(options) => run_scan(options)
+    :audit(options) => run_audit(options)
     :replay(words, options) => run_replay(words, options)
     :list(options) => run_list(options)
   }

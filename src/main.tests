@@ -203,22 +203,45 @@ test "the short tests fail again when they're replayed" with scenarios {
   })
 }
 
+test "an audit of healthy cores gives the seed's fixed signature" with scenarios {
+  with_tool(() => {
+    expect run_command("audit --cores 5 --seed 7 --chains 20 --steps 1000 --threads 3")
+      == CommandResult {
+        stdout: "5 cores each ran 20 chains of 1,000 operations, from seed 7.\n"
+          + "All agree on signature eaf6650236424ea8.\n",
+      }
+  })
+}
+
+test "an audit gives the step of the first tie, and blames nobody for it" with scenarios {
+  with_tool(() => {
+    expect run_command("audit --cores 2 --chains 6 --steps 100 -f core=1,op=div,a0-2=1,flip=5")
+      == CommandResult {
+        exit_code: 3,
+        stdout: "2 cores each ran 6 chains of 100 operations, from seed 1.\n"
+          + "The cores disagreed with no winner on 3 chains, first on chain 0, step 10. "
+          + "Nobody is blamed for that.\n",
+      }
+  })
+}
+
 fn refusal(message: Str) -> CommandResult {
   CommandResult { exit_code: 2, stderr: "corefinder: {message}\n" }
 }
 
 test "a wrong command line is refused" with scenarios {
   with_tool(() => {
-    expect run_command("scan -f core=8,op=mul,flip=0")
+    command = each("scan", "audit")
+    expect run_command("{command} -f core=8,op=mul,flip=0")
       == refusal("there's no core 8: they go from 0 to 7")
-    expect run_command("scan -f core=0,op=mul")
+    expect run_command("{command} -f core=0,op=mul")
       == refusal("--fault core=0,op=mul: it needs a core, an op and a bit to flip")
     expect run_command("replay mul:8") == refusal("mul:8 isn't OP:A:B, as in mul:0x8:0")
     expect run_command("replay").exit_code == 2
     for option in [
       "--cores 1", "--chains 0", "--steps 0", "--threads 0", "--seed -1", "--plant 9",
     ] {
-      expect run_command("scan {option}").exit_code == 2
+      expect run_command("{command} {option}").exit_code == 2
     }
   })
 }

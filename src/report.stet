@@ -2,8 +2,10 @@
 import ./chain { Count }
 import ./diagnose { Diagnosis }
 import ./fault { CoreId }
+import ./lockstep { Place }
 import ./ops { Operation }
 import ./signature { Signature }
+import ./survey { Survey }
 import ./tally { Suspect, Tally, Workload }
 import ./trigger { bit_ranges }
 import ./vote { Verdict }
@@ -30,15 +32,25 @@ pub fn workload_line(core_count: Size, workload: Workload) -> Text {
 
 // A chain that had no winner leaves a hole in the signature, which then isn't shown.
 pub fn outcome_line(tally: Tally) -> Text {
-  if tally.splits is some(splits) {
-    "The cores disagreed with no winner on {splits.count.with_noun("chain", "chains")}, "
-      + "first on chain {splits.first_chain}. Nobody is blamed for that."
-  } else if tally.suspects.is_empty() {
-    "All agree on signature {word(tally.signature)}."
-  } else {
-    "Found {tally.suspects.size.with_noun("suspect", "suspects")}. "
-      + "The cores that won the votes give signature {word(tally.signature)}."
-  }
+  splits = tally.splits else return signature_line(tally.suspects.size, tally.signature)
+  no_winner_line(splits.count, "chain {splits.first_chain}")
+}
+
+pub fn audit_outcome_line(survey: Survey) -> Text {
+  first = survey.splits.first else return signature_line(survey.suspects.size, survey.signature)
+  no_winner_line(survey.splits.count, place_text(first))
+}
+
+fn no_winner_line(chains: Count, first: Str) -> Text {
+  "The cores disagreed with no winner on {chains.with_noun("chain", "chains")}, "
+    + "first on {first}. Nobody is blamed for that."
+}
+
+fn signature_line(suspects: Size, signature: u64) -> Text {
+  if suspects == 0 { return "All agree on signature {word(signature)}." }
+
+  "Found {suspects.with_noun("suspect", "suspects")}. "
+    + "The cores that won the votes give signature {word(signature)}."
 }
 
 pub fn suspect_lines(suspect: Suspect, diagnosis: Diagnosis?) -> List<Text> {
@@ -76,6 +88,10 @@ fn diagnosis_lines(diagnosis: Diagnosis) -> List<Text> {
   ]
 }
 
+pub fn audit_suspect_lines(core: CoreId, errors: Count) -> List<Text> {
+  ["Suspect: core {core}", field("outvoted", "on {steps(errors)}")]
+}
+
 // After a split vote, it lists every core's answer.
 pub fn replay_lines(answers: [u64], verdict: Verdict<u64>) -> List<Text> {
   var lines: List<Text> = match verdict {
@@ -95,5 +111,9 @@ pub fn replay_lines(answers: [u64], verdict: Verdict<u64>) -> List<Text> {
 }
 
 fn field(name: Str, value: Str) -> Text { "  {name.pad_end(12)} {value}" }
+
+fn steps(count: Count) -> Text { count.with_noun("step", "steps") }
+
+fn place_text(place: Place) -> Text { "chain {place.chain}, step {place.step}" }
 
 fn core_list(ids: [CoreId]) -> Text { "cores {ids.map(id => "{id}").join(", ")}" }

@@ -40,7 +40,7 @@ fn part_count(core_count: Size, threads: ThreadCount) -> Int {
 }
 
 // The first parts each take one of the chains that are left over.
-fn part_start(chains: Count, count: Int, part: Count) -> Count {
+pub fn part_start(chains: Count, count: Int, part: Count) -> Count {
   require 0 < count, part <= count
 
   chains / count * part + min(part, chains % count)

@@ -1,0 +1,16 @@
+// How often something happened, and the first time that it did. It's the same size for any number.
+import ./chain { Count }
+
+pub data Sightings<T> { first: T? = none, count: Count = 0 }
+
+pub fn Sightings.add<T: Plain>(edit self, item: T) {
+  if @first is none { @first = item }
+  @count += 1
+}
+
+pub fn Sightings.append<T: Copy>(edit self, later: Sightings<T>) {
+  from later
+
+  if @first is none { @first = later.first }
+  @count += later.count
+}
