@@ -8,7 +8,8 @@ import ./fault { Fault }
 import ./model { agree_for, never_coincide, operation_at, result_at, same_results_same_state }
 import ./ops { Operation }
 import ./shrink {
-  Symptom, describes, is_minimal, one_fault_is_recovered, shrink, triggering_bits, triggering_level,
+  Symptom, describes, has_one_fault, is_minimal, one_fault_is_recovered, shrink, triggering_bits,
+  triggering_level,
 }
 import ./trial { FailingTest, Panel, fails_on, unanimous_witnesses_win }
 import ./trigger { Operand, Trigger, has_bit }
@@ -109,6 +110,13 @@ pub fn diagnose(cluster: Cluster, blame: Blame) -> Diagnosis? {
     excerpt_fails(cluster, blame, panel, step, excerpt)
   }
 
+  diagnose_excerpt(panel, step, excerpt)
+}
+
+// The excerpt ends with the operation that went wrong at `step`. Returns none if it doesn't fail.
+pub fn diagnose_excerpt(panel: Panel, step: Count, excerpt: [Operation]) -> Diagnosis? {
+  require excerpt.size > 0
+
   long_test = try panel.try_test(excerpt)
   symptom = Symptom(panel, long_test)
   spec origin = Origin { excerpt: long_test, symptom }
@@ -119,8 +127,10 @@ pub fn diagnose(cluster: Cluster, blame: Blame) -> Diagnosis? {
   test_trigger = triggering_bits(panel, test)
   error = excerpt[excerpt.size - 1]
   trigger = symptom.trigger.joined(test_trigger).true_of(error.a, error.b)
-  prove if lone_fault(cluster, blame) is some(fault) { describes(fault, test, trigger) } by {
-    if lone_fault(cluster, blame) is some(fault) {
+  prove every fault: Fault {
+    if has_one_fault(panel, fault) { describes(fault, test, trigger) }
+  } by {
+    if has_one_fault(panel, fault) {
       one_fault_is_recovered(panel, fault, origin.excerpt, symptom.trigger)
       one_fault_is_recovered(panel, fault, test, test_trigger)
     }

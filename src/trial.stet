@@ -2,6 +2,7 @@
 import ./blame { Blame }
 import ./cluster { Cluster }
 import ./core { Core }
+import ./fault { CoreId }
 import ./ops { Operation }
 import ./vote { Verdict, vote, winner_of }
 
@@ -39,6 +40,18 @@ pub fn Panel.new(cluster: Cluster, blame: Blame) -> Panel {
   Panel {
     suspect: cluster.core(blame.suspect),
     witnesses: blame.witnesses.map(id => cluster.core(id)),
+  }
+}
+
+// All of the other cores are witnesses, so a test's vote is the one that `replay` holds.
+pub fn Panel.of_everyone(cluster: Cluster, suspect: CoreId) -> Panel {
+  require suspect < cluster.size
+
+  Panel {
+    suspect: cluster.core(suspect),
+    witnesses: List.filled_by(cluster.size - 1, at => {
+      cluster.core(if at < suspect { at } else { at + 1 })
+    }),
   }
 }
 
