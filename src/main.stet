@@ -4,6 +4,7 @@ import cores
 import io
 import parallel
 import system
+import ./audit { Audit, audit }
 import ./chain { Chain, Count }
 import ./cluster { Cluster, NoSuchCore }
 import ./core { Core, Run }
@@ -13,7 +14,6 @@ import ./ops { Operation }
 import ./planting { random_faults }
 import ./report
 import ./scan { scan }
-import ./survey { survey }
 import ./tally { Workload }
 import ./vote { vote }
 
@@ -130,14 +130,15 @@ fn run_scan(options: ScanOptions) -> u8 {
 
 fn run_audit(options: ScanOptions) -> u8 {
   (cluster, workload) = set_up(options)
-  found = survey(cluster, workload)
+  Audit { findings, survey } = audit(cluster, workload)
   Console.print(report.workload_line(cluster.size, workload))
-  Console.print(report.audit_outcome_line(found))
-  for core in found.suspects.keys().sorted() {
-    Console.print("\n" + report.audit_suspect_lines(core, found.suspects[core]).join("\n"))
+  Console.print(report.audit_outcome_line(survey))
+  for core in survey.suspects.keys().sorted() {
+    lines = report.audit_suspect_lines(core, survey.suspects[core], findings[core])
+    Console.print("\n" + lines.join("\n"))
   }
 
-  exit_code(not found.suspects.is_empty(), found.splits.count > 0)
+  exit_code(not survey.suspects.is_empty(), survey.splits.count > 0)
 }
 
 fn run_replay(words: TestWords, options: ReplayOptions) -> u8 {

@@ -225,6 +225,188 @@ test "an audit gives the step of the first tie, and blames nobody for it" with s
   })
 }
 
+fn fault_options(faults: [Str]) -> Text { faults.map(fault => "-f {fault}").join(" ") }
+
+test "an audit names two faulty cores of three, from the steps before their ties" with scenarios {
+  with_tool(() => {
+    faults = fault_options([
+      "core=0,op=add,a0-1=1,flip=1",
+      "core=2,op=add,b0-2=1,flip=2",
+    ])
+
+    expect run_command("audit --cores 3 --chains 5 --steps 300 {faults}") == CommandResult {
+      exit_code: 1,
+      stdout: """
+        3 cores each ran 5 chains of 300 operations, from seed 1.
+        The cores disagreed with no winner on 2 chains, first on chain 0, step 170. Nobody is blamed for that.
+
+        Suspect: core 0
+          outvoted     on 18 steps
+
+        Fault 1 of core 0
+          struck       on 18 steps
+          first error  chain 0, step 15
+          operation    add
+          trigger      a0-1=1
+          wrong bits   1
+          short test   add:0x3:0x0
+          its result   0x1, against 0x3 from 2 cores
+
+        Suspect: core 2
+          outvoted     on 19 steps
+
+        Fault 1 of core 2
+          struck       on 19 steps
+          first error  chain 0, step 9
+          operation    add
+          trigger      b0-2=1
+          wrong bits   2
+          short test   add:0x0:0x7
+          its result   0x3, against 0x7 from 2 cores
+
+        """,
+    }
+  })
+}
+
+test "an audit stops at eight faults in a core, and counts the errors that are left"
+    with scenarios {
+  with_tool(() => {
+    faults = fault_options([
+      "core=1,op=add,a0=1,flip=0",
+      "core=1,op=sub,a0=1,flip=1",
+      "core=1,op=mul,a0=1,flip=2",
+      "core=1,op=mulh,a0=1,flip=3",
+      "core=1,op=div,a0=1,flip=4",
+      "core=1,op=and,a0=1,flip=5",
+      "core=1,op=or,a0=1,flip=6",
+      "core=1,op=xor,a0=1,flip=7",
+      "core=1,op=rotl,a0=1,flip=8",
+      "core=1,op=copy,a0=1,flip=9",
+    ])
+
+    expect run_command("audit --cores 3 --chains 2 --steps 200 {faults}") == CommandResult {
+      exit_code: 1,
+      stdout: """
+        3 cores each ran 2 chains of 200 operations, from seed 1.
+        Found 1 suspect. The cores that won the votes give signature 5496909717fa37d8.
+
+        Suspect: core 1
+          outvoted     on 141 steps
+          unexplained  30 steps
+
+        Fault 1 of core 1
+          struck       on 16 steps
+          first error  chain 0, step 0
+          operation    rotl
+          trigger      a0=1
+          wrong bits   8
+          short test   rotl:0x1:0x0
+          its result   0x101, against 0x1 from 2 cores
+
+        Fault 2 of core 1
+          struck       on 15 steps
+          first error  chain 0, step 2
+          operation    and
+          trigger      a0=1
+          wrong bits   5
+          short test   and:0x1:0x0
+          its result   0x20, against 0x0 from 2 cores
+
+        Fault 3 of core 1
+          struck       on 12 steps
+          first error  chain 0, step 4
+          operation    div
+          trigger      a0=1
+          wrong bits   4
+          short test   div:0x1:0x0
+          its result   0xffffffffffffffef, against 0xffffffffffffffff from 2 cores
+
+        Fault 4 of core 1
+          struck       on 15 steps
+          first error  chain 0, step 6
+          operation    copy
+          trigger      a0=1
+          wrong bits   9
+          short test   copy:0x1:0x0
+          its result   0x201, against 0x1 from 2 cores
+
+        Fault 5 of core 1
+          struck       on 15 steps
+          first error  chain 0, step 9
+          operation    add
+          trigger      a0=1
+          wrong bits   0
+          short test   add:0x1:0x0
+          its result   0x0, against 0x1 from 2 cores
+
+        Fault 6 of core 1
+          struck       on 9 steps
+          first error  chain 0, step 11
+          operation    mulh
+          trigger      a0=1
+          wrong bits   3
+          short test   mulh:0x1:0x0
+          its result   0x8, against 0x0 from 2 cores
+
+        Fault 7 of core 1
+          struck       on 17 steps
+          first error  chain 0, step 17
+          operation    mul
+          trigger      a0=1
+          wrong bits   2
+          short test   mul:0x1:0x0
+          its result   0x4, against 0x0 from 2 cores
+
+        Fault 8 of core 1
+          struck       on 12 steps
+          first error  chain 0, step 28
+          operation    xor
+          trigger      a0=1
+          wrong bits   7
+          short test   xor:0x1:0x0
+          its result   0x81, against 0x1 from 2 cores
+
+        """,
+    }
+  })
+}
+
+test "an audit doesn't miss errors that are crafted to cancel out" with scenarios {
+  with_tool(() => {
+    faults = canceling_pair.map(fault => "-f {fault}").join(" ")
+    expect run_command("audit --seed 11 --chains 1 --steps 2 {faults}") == CommandResult {
+      exit_code: 1,
+      stdout: """
+        8 cores each ran 1 chain of 2 operations, from seed 11.
+        Found 1 suspect. The cores that won the votes give signature 2a01a47b38ce7af0.
+
+        Suspect: core 1
+          outvoted     on 2 steps
+
+        Fault 1 of core 1
+          struck       on 1 step
+          first error  chain 0, step 0
+          operation    mul
+          trigger      no single bit matters
+          wrong bits   1,5-6,10-11,13-14,22,24-25,28-29,31-33,39,41-42,45-47,50-51,53,55-57,59,62
+          short test   mul:0x0:0x0
+          its result   0x4bace683b3406c62, against 0x0 from 7 cores
+
+        Fault 2 of core 1
+          struck       on 1 step
+          first error  chain 0, step 1
+          operation    xor
+          trigger      no single bit matters
+          wrong bits   2,7-9,11-12,14-15,17,20-22,24,27,29,31,34,37,39,42,46,51,54-55,57,60-63
+          short test   xor:0x0:0x0
+          its result   0xf2c844a4a972db84, against 0x0 from 7 cores
+
+        """,
+    }
+  })
+}
+
 fn refusal(message: Str) -> CommandResult {
   CommandResult { exit_code: 2, stderr: "corefinder: {message}\n" }
 }

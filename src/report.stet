@@ -2,12 +2,15 @@
 import ./chain { Count }
 import ./diagnose { Diagnosis }
 import ./fault { CoreId }
+import ./finding { Finding }
 import ./lockstep { Place }
 import ./ops { Operation }
+import ./sightings { Sightings }
 import ./signature { Signature }
-import ./survey { Survey }
+import ./survey { Record, Survey }
 import ./tally { Suspect, Tally, Workload }
-import ./trigger { bit_ranges }
+import ./trial { FailingTest }
+import ./trigger { Trigger, bit_ranges }
 import ./vote { Verdict }
 
 fn word(value: u64) -> Text { value.hex(16) }
@@ -63,7 +66,8 @@ pub fn suspect_lines(suspect: Suspect, diagnosis: Diagnosis?) -> List<Text> {
 
   if diagnosis is some(found) {
     lines.push(field("first error", "chain {blame.chain.number}, step {found.step}"))
-    lines.append(diagnosis_lines(found))
+    winner = "the witnesses' 0x{found.test.agreed_answer.hex(1)}"
+    lines.append(diagnosis_lines(found.test, found.trigger, winner))
   } else {
     lines.push(field("first error", "chain {blame.chain.number}"))
     lines.push(field("short test", "none, since the error didn't repeat outside its chain"))
@@ -72,24 +76,41 @@ pub fn suspect_lines(suspect: Suspect, diagnosis: Diagnosis?) -> List<Text> {
   lines
 }
 
-fn diagnosis_lines(diagnosis: Diagnosis) -> List<Text> {
-  test = diagnosis.test
+fn diagnosis_lines(test: FailingTest, trigger: Trigger, winner: Str) -> List<Text> {
   latest_first = test.operations.reversed().map(operation => operation.op.mnemonic)
-  trigger = diagnosis.trigger
   [
     field("operation", latest_first.join(", right after ")),
     field("trigger", if trigger.bit_count() > 0 { "{trigger}" } else { "no single bit matters" }),
     field("wrong bits", bit_ranges(test.wrong_bits()).join(",")),
     field("short test", test.operations.map(operation => "{operation}").join(" ")),
-    field(
-      "its result",
-      "0x{test.suspect_answer.hex(1)}, against the witnesses' 0x{test.agreed_answer.hex(1)}",
-    ),
+    field("its result", "0x{test.suspect_answer.hex(1)}, against {winner}"),
   ]
 }
 
-pub fn audit_suspect_lines(core: CoreId, errors: Count) -> List<Text> {
-  ["Suspect: core {core}", field("outvoted", "on {steps(errors)}")]
+pub fn audit_suspect_lines(core: CoreId, record: Record, findings: [Finding]) -> List<Text> {
+  var lines: List<Text> = ["Suspect: core {core}", field("outvoted", "on {steps(record.errors)}")]
+  if record.unexplained.count > 0 {
+    lines.push(field("unexplained", steps(record.unexplained.count)))
+  }
+
+  for at, finding in findings {
+    lines.append(["", "Fault {at + 1} of core {core}"])
+    lines.append(finding_lines(finding, record.strikes[at]))
+  }
+
+  lines
+}
+
+fn finding_lines(finding: Finding, strikes: Sightings<Place>) -> List<Text> {
+  first = strikes.first else panic("a fault should fit the error that was diagnosed")
+  winner = "0x{finding.test.agreed_answer.hex(1)} from {finding.votes.with_noun("core", "cores")}"
+  var lines: List<Text> = [
+    field("struck", "on {steps(strikes.count)}"),
+    field("first error", place_text(first)),
+  ]
+
+  lines.append(diagnosis_lines(finding.test, finding.fault.trigger, winner))
+  lines
 }
 
 // After a split vote, it lists every core's answer.

@@ -8,9 +8,7 @@ pub fn Sightings.add<T: Plain>(edit self, item: T) {
   @count += 1
 }
 
-pub fn Sightings.append<T: Copy>(edit self, later: Sightings<T>) {
-  from later
-
+pub fn Sightings.append<T: Plain>(edit self, later: Sightings<T>) {
   if @first is none { @first = later.first }
   @count += later.count
 }

@@ -1,0 +1,49 @@
+// Votes on every step of a seed's chains, and finds the faults that explain each suspect's errors.
+//
+// There can be far too many errors to keep. So it surveys the chains with the faults that it knows,
+// diagnoses each core's first error that they don't explain, and surveys them again. A new fault
+// never takes an explanation away, so that finds the same faults as taking the errors one by one.
+import parallel
+import ./cluster { Cluster }
+import ./fault { CoreId, Fault }
+import ./finding { Finding }
+import ./lockstep { Error }
+import ./survey { Survey, survey }
+import ./tally { Workload }
+
+const max_faults_per_core = 8
+
+// Each suspect's, in the order found.
+pub type Findings = Map<CoreId, List<Finding>>
+
+// The survey is the one that was made with these findings' faults.
+pub data Audit { findings: Findings, survey: Survey }
+
+pub fn audit(cluster: Cluster, workload: Workload) -> Audit {
+  var findings = Findings()
+  last_survey = find_faults(edit findings, cluster, workload)
+  Audit { findings, survey: last_survey }
+}
+
+// Adds to the findings until a survey has nothing more to diagnose, and returns that survey.
+fn find_faults(edit findings: Findings, cluster: Cluster, workload: Workload) -> Survey {
+  loop {
+    latest = survey(cluster, workload, faults_in(findings))
+    errors = errors_to_diagnose(latest)
+    if errors.is_empty() { return latest }
+
+    for finding in parallel.map(errors, error => Finding(cluster, error)) {
+      findings.get_or_insert(finding.diagnosed.core, []).push(finding)
+    }
+  }
+}
+
+fn errors_to_diagnose(latest: Survey) -> List<Error> {
+  latest.suspects.filter_map((_, record) => {
+    if record.strikes.size < max_faults_per_core { record.unexplained.first } else { none }
+  })
+}
+
+fn faults_in(findings: Findings) -> Map<CoreId, List<Fault>> {
+  Map.of_pairs(findings.map((core, own) => (core, own.map(finding => finding.fault))))
+}
