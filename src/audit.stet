@@ -6,7 +6,7 @@
 import parallel
 import ./cluster { Cluster }
 import ./fault { CoreId, Fault }
-import ./finding { Finding }
+import ./finding { Finding, explain }
 import ./lockstep { Error }
 import ./survey { Survey, survey }
 import ./tally { Workload }
@@ -22,7 +22,11 @@ pub data Audit { findings: Findings, survey: Survey }
 pub fn audit(cluster: Cluster, workload: Workload) -> Audit {
   var findings = Findings()
   last_survey = find_faults(edit findings, cluster, workload)
-  Audit { findings, survey: last_survey }
+  listed = Map.of_pairs(findings.map((core, own) => (core, without_combinations(own))))
+  if listed == findings { return Audit { findings, survey: last_survey } }
+
+  // A fault that's left out may have been the only one to explain some errors.
+  Audit { findings: listed, survey: survey(cluster, workload, faults_in(listed)) }
 }
 
 // Adds to the findings until a survey has nothing more to diagnose, and returns that survey.
@@ -41,6 +45,15 @@ fn find_faults(edit findings: Findings, cluster: Cluster, workload: Workload) ->
 fn errors_to_diagnose(latest: Survey) -> List<Error> {
   latest.suspects.filter_map((_, record) => {
     if record.strikes.size < max_faults_per_core { record.unexplained.first } else { none }
+  })
+}
+
+// Leaves out each fault that was only others striking together.
+fn without_combinations(findings: [Finding]) -> List<Finding> {
+  faults = findings.map(finding => finding.fault)
+  findings.filter(finding => {
+    smaller = faults.filter(fault => fault.flips.count_ones() < finding.fault.flips.count_ones())
+    not explain(smaller, finding.diagnosed)
   })
 }
 

@@ -407,6 +407,151 @@ test "an audit doesn't miss errors that are crafted to cancel out" with scenario
   })
 }
 
+test "an audit lists each of a core's faults, and counts an error for each that fits it"
+    with scenarios {
+  with_tool(() => {
+    faults = fault_options([
+      "core=5,op=mul,a0-3=1,flip=12",
+      "core=5,op=mul,b8-10=1,flip=40",
+      "core=5,op=copy,a60-63=1,flip=3,after=div",
+    ])
+
+    expect run_command("audit --chains 10 --steps 5000 {faults}") == CommandResult {
+      exit_code: 1,
+      stdout: """
+        8 cores each ran 10 chains of 5,000 operations, from seed 1.
+        Found 1 suspect. The cores that won the votes give signature 10638c6631fb44e7.
+
+        Suspect: core 5
+          outvoted     on 1,292 steps
+
+        Fault 1 of core 5
+          struck       on 941 steps
+          first error  chain 0, step 151
+          operation    mul
+          trigger      b8-10=1
+          wrong bits   40
+          short test   mul:0x0:0x700
+          its result   0x10000000000, against 0x0 from 7 cores
+
+        Fault 2 of core 5
+          struck       on 409 steps
+          first error  chain 0, step 161
+          operation    mul
+          trigger      a0-3=1
+          wrong bits   12
+          short test   mul:0xf:0x0
+          its result   0x1000, against 0x0 from 7 cores
+
+        Fault 3 of core 5
+          struck       on 30 steps
+          first error  chain 0, step 1265
+          operation    copy, right after div
+          trigger      a60-63=1
+          wrong bits   3
+          short test   div:0x0:0x0 copy:0xf000000000000000:0x0
+          its result   0xf000000000000008, against 0xf000000000000000 from 7 cores
+
+        """,
+    }
+  })
+}
+
+test "an audit diagnoses six faulty cores of eight, though three of them share a fault"
+    with scenarios {
+  with_tool(() => {
+    faults = fault_options([
+      "core=0,op=mul,a3=0,flip=12",
+      "core=1,op=mul,a3=0,flip=12",
+      "core=2,op=mul,a3=0,flip=12",
+      "core=3,op=mul,a3=1,flip=12",
+      "core=4,op=add,b0=1,flip=0",
+      "core=5,op=sub,flip=62-63",
+    ])
+
+    expect run_command("audit --chains 2 --steps 500 {faults}") == CommandResult {
+      exit_code: 1,
+      stdout: """
+        8 cores each ran 2 chains of 500 operations, from seed 1.
+        Found 6 suspects. The cores that won the votes give signature d5f4df726006cee0.
+
+        Suspect: core 0
+          outvoted     on 38 steps
+
+        Fault 1 of core 0
+          struck       on 38 steps
+          first error  chain 0, step 63
+          operation    mul
+          trigger      a3=0
+          wrong bits   12
+          short test   mul:0x0:0x0
+          its result   0x1000, against 0x0 from 5 cores
+
+        Suspect: core 1
+          outvoted     on 38 steps
+
+        Fault 1 of core 1
+          struck       on 38 steps
+          first error  chain 0, step 63
+          operation    mul
+          trigger      a3=0
+          wrong bits   12
+          short test   mul:0x0:0x0
+          its result   0x1000, against 0x0 from 5 cores
+
+        Suspect: core 2
+          outvoted     on 38 steps
+
+        Fault 1 of core 2
+          struck       on 38 steps
+          first error  chain 0, step 63
+          operation    mul
+          trigger      a3=0
+          wrong bits   12
+          short test   mul:0x0:0x0
+          its result   0x1000, against 0x0 from 5 cores
+
+        Suspect: core 3
+          outvoted     on 39 steps
+
+        Fault 1 of core 3
+          struck       on 39 steps
+          first error  chain 0, step 17
+          operation    mul
+          trigger      a3=1
+          wrong bits   12
+          short test   mul:0x8:0x0
+          its result   0x1000, against 0x0 from 7 cores
+
+        Suspect: core 4
+          outvoted     on 46 steps
+
+        Fault 1 of core 4
+          struck       on 46 steps
+          first error  chain 0, step 9
+          operation    add
+          trigger      b0=1
+          wrong bits   0
+          short test   add:0x0:0x1
+          its result   0x0, against 0x1 from 7 cores
+
+        Suspect: core 5
+          outvoted     on 95 steps
+
+        Fault 1 of core 5
+          struck       on 95 steps
+          first error  chain 0, step 8
+          operation    sub
+          trigger      no single bit matters
+          wrong bits   62-63
+          short test   sub:0x0:0x0
+          its result   0xc000000000000000, against 0x0 from 7 cores
+
+        """,
+    }
+  })
+}
+
 fn refusal(message: Str) -> CommandResult {
   CommandResult { exit_code: 2, stderr: "corefinder: {message}\n" }
 }
