@@ -21,6 +21,9 @@ pub data Audit { findings: Findings, survey: Survey }
 
 pub fn audit(cluster: Cluster, workload: Workload) -> Audit {
   var findings = Findings()
+
+  // Most faults show in the first chains, and finding them there saves surveying all of the rest.
+  _ = find_faults(edit findings, cluster, Workload { ..workload, chains: workload.chains / 32 })
   last_survey = find_faults(edit findings, cluster, workload)
   listed = Map.of_pairs(findings.map((core, own) => (core, without_combinations(own))))
   if listed == findings { return Audit { findings, survey: last_survey } }

@@ -1,5 +1,6 @@
 // Each test gives a short run and a long one the same memory, and fails if either goes over it.
 import tasks
+import ./audit { audit }
 import ./blame { compare }
 import ./chain { Chain }
 import ./cluster { Cluster }
@@ -43,4 +44,19 @@ test "a longer chain takes no more memory to run, or to diagnose near its end" {
   })
 
   expect step == first_error
+}
+
+// Core 1 has more faults than are listed, so some of its errors are never explained.
+test "a longer audit takes no more memory, however many errors and ties it meets" {
+  (chains, steps) = each((32, 30), (10_000, 8), (1, 50_000))
+  faults = Op.all.map(op => Fault.parse("core=1,op={op.mnemonic},flip=0"))
+  cluster = Cluster(each(2, 3), faults)
+  workload = Workload { seed: 1, chains, steps }
+  survey = tasks.isolated(limits: kilobytes(100), () => audit(cluster, workload).survey)
+  if cluster.size == 2 {
+    expect survey.splits.count == chains
+  } else {
+    expect survey.suspects[1].errors == chains * steps
+    expect survey.suspects[1].unexplained.count > 0
+  }
 }
