@@ -22,6 +22,25 @@ pub data Diagnosis { step: Count, test: FailingTest, trigger: Trigger, origin: P
 // What the test was shrunk from. This is only for the claims.
 pub data Origin { excerpt: FailingTest, symptom: Symptom }
 
+// The test is a simplest one with the excerpt's symptom. The trigger has the bits of both, apart
+// from any that aren't true of the excerpt's last operation.
+pub spec fn Diagnosis.is_simplest_for(self, panel: Panel) -> Bool {
+  (excerpt, symptom) = (@origin.excerpt, @origin.symptom)
+  error = excerpt.operations[excerpt.operations.size - 1]
+  fails_on(panel, excerpt)
+    and symptom.is_of(panel, excerpt)
+    and symptom.shows_in(panel, @test.operations)
+    and is_minimal(panel, symptom, @test.operations)
+    and every operand: Operand {
+      every position in 0..64 {
+        actual = has_bit(if operand is :a { error.a } else { error.b }, position)
+        level = triggering_level(panel, excerpt, operand, position)
+          else triggering_level(panel, @test, operand, position)
+        @trigger.level(operand, position) == if level == actual { level } else { none }
+      }
+    }
+}
+
 // The first witness's signature never matches the suspect's, or another witness's, by coincidence.
 pub spec fn has_no_coincidence(cluster: Cluster, blame: Blame) -> Bool {
   first = blame.witness_faults(cluster, 0)
@@ -55,25 +74,11 @@ pub fn diagnose(cluster: Cluster, blame: Blame) -> Diagnosis? {
   claim terminates
   claim if result is some(diagnosis) { fails_on(Panel(cluster, blame), diagnosis.test) }
 
-  // The test is a simplest one with that step's symptom. The trigger has the bits of both, apart
-  // from any that aren't true of that step.
+  // It's shrunk from an excerpt that ends at that step.
   claim if result is some(diagnosis) {
-    panel = Panel(cluster, blame)
-    (excerpt, symptom) = (diagnosis.origin.excerpt, diagnosis.origin.symptom)
-    ends_at(excerpt.operations, cluster.faults_of(blame.suspect), blame.chain, diagnosis.step)
-      and fails_on(panel, excerpt)
-      and symptom.is_of(panel, excerpt)
-      and symptom.shows_in(panel, diagnosis.test.operations)
-      and is_minimal(panel, symptom, diagnosis.test.operations)
-      and every operand: Operand {
-        every position in 0..64 {
-          error = excerpt.operations[excerpt.operations.size - 1]
-          actual = has_bit(if operand is :a { error.a } else { error.b }, position)
-          level = triggering_level(panel, excerpt, operand, position)
-            else triggering_level(panel, diagnosis.test, operand, position)
-          diagnosis.trigger.level(operand, position) == if level == actual { level } else { none }
-        }
-      }
+    excerpt = diagnosis.origin.excerpt.operations
+    ends_at(excerpt, cluster.faults_of(blame.suspect), blame.chain, diagnosis.step)
+      and diagnosis.is_simplest_for(Panel(cluster, blame))
   }
 
   // The trigger is true of the operands that the suspect had at that step.
@@ -116,6 +121,24 @@ pub fn diagnose(cluster: Cluster, blame: Blame) -> Diagnosis? {
 // The excerpt ends with the operation that went wrong at `step`. Returns none if it doesn't fail.
 pub fn diagnose_excerpt(panel: Panel, step: Count, excerpt: [Operation]) -> Diagnosis? {
   require excerpt.size > 0
+
+  spec last = excerpt[excerpt.size - 1]
+  claim terminates
+  claim (result is not none) == panel.outvotes_suspect(excerpt)
+  claim if result is some(diagnosis) {
+    diagnosis.step == step
+      and diagnosis.origin.excerpt.operations == excerpt
+      and diagnosis.is_simplest_for(panel)
+      and fails_on(panel, diagnosis.test)
+      and panel.error_in(excerpt) == diagnosis.test.wrong_bits()
+      and diagnosis.trigger.matches(last.a, last.b)
+  }
+
+  claim if result is some(diagnosis) {
+    every fault: Fault {
+      if has_one_fault(panel, fault) { describes(fault, diagnosis.test, diagnosis.trigger) }
+    }
+  }
 
   long_test = try panel.try_test(excerpt)
   symptom = Symptom(panel, long_test)
