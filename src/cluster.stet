@@ -3,7 +3,7 @@ import ./bank { Bank, lane_count }
 import ./chain { Chain }
 import ./core { Core }
 import ./fault { CoreId, Fault }
-import ./model { final_signature }
+import ./model { answer_with, final_signature }
 import ./ops { Op, Operation }
 import ./signature { Signature }
 
@@ -86,6 +86,30 @@ pub fn Cluster.signatures(self, chain: Chain) -> List<Signature> {
 
   signatures.truncate(@size)  // The last bank may have lanes to spare.
   signatures
+}
+
+// What the model says that each core gives for an operation, right after the op `previous`.
+pub spec fn Cluster.all_answers(self, previous: Op?, operation: Operation) -> [u64] {
+  claim result.size == @size
+  claim every id in 0..@size {
+    result[id] == answer_with(@faults_of(id), previous, operation)
+  }
+
+  range_list(0, @size).map(id => answer_with(@faults_of(id), previous, operation))
+}
+
+// The same for a short test's last operation, starting from a reset.
+pub spec fn Cluster.last_results(self, test: [Operation]) -> [u64] {
+  last = test.last() else return []
+  @all_answers(test.get(test.size - 2)?.op, last)
+}
+
+// Runs a short test on every core, and returns each one's last result.
+pub fn Cluster.replay(self, test: [Operation]) -> List<u64> {
+  require test.size > 0
+  claim result == @last_results(test)
+
+  List.filled_by(@size, id => @core(id).answer_to(test))
 }
 
 // What the cores give for one operation. They nearly always agree, and that takes no list.

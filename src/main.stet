@@ -147,7 +147,7 @@ fn run_replay(words: TestWords, options: ReplayOptions) -> u8 {
     Operation.parse(word) else fail UsageError { message: "{word} isn't OP:A:B, as in mul:0x8:0" }
   })
 
-  answers = List.filled_by(cluster.size, id => cluster.core(id).answer_to(operations))
+  answers = cluster.replay(operations)
   verdict = vote(answers)
   for line in report.replay_lines(answers, verdict) { Console.print(line) }
   exit_code(answers.any(answer => verdict.blames(answer)), verdict is :split)

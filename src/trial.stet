@@ -4,7 +4,7 @@ import ./cluster { Cluster }
 import ./core { Core }
 import ./fault { CoreId }
 import ./ops { Operation }
-import ./vote { Verdict, vote, winner_of }
+import ./vote { Verdict, vote, votes_for, winner_of, wins }
 
 // The cores, as they are after a reset.
 pub data Panel { suspect: Core, witnesses: List<Core> }
@@ -15,6 +15,17 @@ pub spec fn Panel.is_for(self, cluster: Cluster, blame: Blame) -> Bool {
     and @witnesses.size == blame.witnesses.size
     and every at, witness in @witnesses {
       witness.planted() == blame.witness_faults(cluster, at) and witness.last_op() is none
+    }
+}
+
+pub spec fn Panel.has_everyone(self, cluster: Cluster, suspect: CoreId) -> Bool {
+  suspect < cluster.size
+    and @suspect.planted() == cluster.faults_of(suspect)
+    and @suspect.last_op() is none
+    and @witnesses.size == cluster.size - 1
+    and every at, witness in @witnesses {
+      witness.planted() == cluster.faults_of(if at < suspect { at } else { at + 1 })
+        and witness.last_op() is none
     }
 }
 
@@ -46,6 +57,7 @@ pub fn Panel.new(cluster: Cluster, blame: Blame) -> Panel {
 // All of the other cores are witnesses, so a test's vote is the one that `replay` holds.
 pub fn Panel.of_everyone(cluster: Cluster, suspect: CoreId) -> Panel {
   require suspect < cluster.size
+  claim result.has_everyone(cluster, suspect)
 
   Panel {
     suspect: cluster.core(suspect),
@@ -112,4 +124,33 @@ pub proof fn unanimous_witnesses_win(panel: Panel, operations: [Operation], answ
 
   claim panel.outvotes_suspect(operations) == (panel.suspect.last_result(operations) != answer)
   claim panel.error_in(operations) == answer ^ panel.suspect.last_result(operations)
+}
+
+// A panel of everyone has the cluster's answers, only with the suspect's last.
+pub proof fn everyone_votes_as_in_replay(
+  panel: Panel,
+  cluster: Cluster,
+  suspect: CoreId,
+  operations: [Operation],
+) {
+  require panel.has_everyone(cluster, suspect), operations.size > 0
+
+  spec answers = cluster.last_results(operations)
+  claim panel.suspect.last_result(operations) == answers[suspect]
+  claim panel.winner(operations) == winner_of(answers)
+
+  others = panel.witnesses.map(core => core.last_result(operations))
+  prove others == answers[..suspect] + answers[suspect + 1..]
+  moving_an_answer_keeps_the_winner(answers, suspect)
+}
+
+proof fn moving_an_answer_keeps_the_winner(answers: [u64], at: Size) {
+  require at < answers.size
+
+  spec moved = answers[..at] + answers[at + 1..] + [answers[at]]
+  claim winner_of(moved) == winner_of(answers)
+
+  prove answers == answers[..at] + [answers[at]] + answers[at + 1..]
+  prove every answer: u64 { votes_for(moved, answer) == votes_for(answers, answer) }
+  prove every answer: u64 { wins(moved, answer) == wins(answers, answer) }
 }
