@@ -92,11 +92,28 @@ pub simd fn Bank.signatures(self, chain: Chain) -> [Signature; lane_count] {
 }
 
 pub fn Bank.is_struck(self, previous: Op?, operation: Operation) -> Bool {
+  claim if not result {
+    every lane in 0..lane_count { damage_by(@faults_in(lane), previous, operation) == 0 }
+  }
+
+  prove every lane in 0..lane_count {
+    damage_by(@faults_in(lane), previous, operation)
+      == lane_damage(@faults[Int(operation.op)], lane, previous, operation.a, operation.b)
+  } by {
+    other_ops_do_no_damage(@planted, lane, previous, operation)
+  }
+
   @faults[Int(operation.op)].any(fault => fault.damage(previous, operation.a, operation.b) != 0)
 }
 
 // What each lane gives when they all have the same operation to do.
 pub fn Bank.answers_to(self, previous: Op?, operation: Operation) -> [u64; lane_count] {
+  claim every lane in 0..lane_count {
+    result[lane] == answer_with(@faults_in(lane), previous, operation)
+  } by {
+    other_ops_do_no_damage(@planted, lane, previous, operation)
+  }
+
   Operation { op, a, b } = operation
   var answers: Row = [op.compute(a, b); lane_count]
   spoil(edit answers, @faults[Int(op)], previous, [a; lane_count], [b; lane_count])
@@ -149,6 +166,8 @@ inline fn spoil(edit answers: Row, faults: [Fault], previous: Op?, a: Row, b: Ro
 
 // The bits that one op's faults spoil in a lane.
 spec fn lane_damage(faults: [Fault], lane: Int, previous: Op?, a: u64, b: u64) -> u64 {
+  claim result == 0 or faults.any(fault => fault.damage(previous, a, b) != 0)
+
   last = faults.last() else return 0
   earlier = lane_damage(faults[..faults.size - 1], lane, previous, a, b)
   if last.core % lane_count == lane { earlier | last.damage(previous, a, b) } else { earlier }

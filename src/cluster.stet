@@ -117,6 +117,12 @@ pub type Answers = unanimous(u64) | by_core(List<u64>)
 
 // Gives the same operation to every core, right after the op `previous`.
 pub fn Cluster.answers_to(self, previous: Op?, operation: Operation) -> Answers {
+  claim if result is :unanimous(answer) {
+    every id in 0..@size { answer == answer_with(@faults_of(id), previous, operation) }
+  }
+
+  claim if result is :by_core(answers) { answers == @all_answers(previous, operation) }
+
   right = operation.op.compute(operation.a, operation.b)
   if not @faulty_banks.any((_, bank) => bank.is_struck(previous, operation)) {
     return :unanimous(right)
@@ -124,6 +130,11 @@ pub fn Cluster.answers_to(self, previous: Op?, operation: Operation) -> Answers 
 
   var answers = List<u64>()
   for number in 0..@size.ceil_div(lane_count) {
+    invariant answers.size == number * lane_count
+    invariant every id in 0..answers.size {
+      answers[id] == answer_with(@faults_of(id), previous, operation)
+    }
+
     answers.extend(
       if @faulty_banks.get(number) is some(bank) {
         bank.answers_to(previous, operation)

@@ -85,3 +85,9 @@ pub proof fn most_being_right_is_enough<T: Key + Copy>(answers: [T], right: T) {
 
   claim every answer in answers { vote(answers).blames(answer) == (answer != right) }
 }
+
+pub proof fn unanimous_answer_wins(answers: [u64], answer: u64) {
+  require answers.size >= 2, every each in answers { each == answer }
+
+  claim winner_of(answers) == answer
+}
