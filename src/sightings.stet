@@ -3,6 +3,10 @@ import ./chain { Count }
 
 pub data Sightings<T> { first: T? = none, count: Count = 0 }
 
+pub spec fn Sightings.is_of<T: Plain + Equal>(self, items: [T]) -> Bool {
+  @first == items.first() and @count == items.size
+}
+
 pub fn Sightings.add<T: Plain>(edit self, item: T) {
   if @first is none { @first = item }
   @count += 1

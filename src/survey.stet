@@ -3,51 +3,122 @@ import parallel
 import ./chain { Chain, Count }
 import ./cluster { Cluster }
 import ./fault { CoreId, Fault }
-import ./finding { explain, fits }
+import ./finding { explain, fits, is_explained }
 import ./lockstep { Error, Lockstep, Place }
 import ./scan { part_start }
 import ./sightings { Sightings }
-import ./tally { Workload }
+import ./tally { Job, Stretch, Workload }
+import ./voted {
+  chain_errors, errors_in, next_chain_joins, split_ends_chain, splits_in, stretches_join, sum_in,
+}
 
 // The faults that have been found so far in each core.
 pub type KnownFaults = Map<CoreId, List<Fault>>
 
-fn faults_for(known: KnownFaults, core: CoreId) -> [Fault] {
+pub fn faults_for(known: KnownFaults, core: CoreId) -> [Fault] {
   if known.get(core) is some(faults) { faults } else { [] }
 }
 
 // One core's errors, set against its known faults.
-pub data Record {
-  errors: Count = 0,
-  unexplained: Sightings<Error> = Sightings {},
+pub type Record {
+  pub readonly errors: Count = 0,
+  pub readonly unexplained: Sightings<Error> = Sightings {},
   // For each of the faults, the errors that it fits.
-  strikes: List<Sightings<Place>>,
+  pub readonly strikes: List<Sightings<Place>>,
+  // These two only say what the record is about, for its claims.
+  pub readonly faults: ProofOnly<List<Fault>>,
+  pub readonly history: ProofOnly<List<Error>> = proof_only([]),
+}
+  claim @errors == @history.size
+  claim @unexplained.is_of(unexplained_among(@history, @faults))
+  claim @strikes.size == @faults.size
+    and every at, fault in @faults { @strikes[at].is_of(strikes_among(@history, fault)) }
+
+spec fn unexplained_among(errors: [Error], faults: [Fault]) -> [Error] {
+  errors.filter(error => not is_explained(faults, error))
+}
+
+spec fn strikes_among(errors: [Error], fault: Fault) -> [Place] {
+  errors.filter(error => fits(fault, error)).map(error => error.place)
 }
 
 fn Record.new(faults: [Fault]) -> Record {
-  Record { strikes: List.filled(faults.size, Sightings {}) }
+  Record { strikes: List.filled(faults.size, Sightings {}), faults: proof_only(faults) }
 }
 
 fn Record.add(edit self, faults: [Fault], error: Error) {
+  proved require faults == @faults
+  claim @faults == old @faults and @history == old @history + [error]
+
   @errors += 1
   if not explain(faults, error) { @unexplained.add(error) }
   for at, fault in faults {
+    invariant every i, each in faults {
+      @strikes[i].is_of(strikes_among(if i < at { @history + [error] } else { @history }, each))
+    }
+
     if fits(fault, error) { @strikes[at].add(error.place) }
   }
+
+  @history = proof_only(@history + [error])
 }
 
 fn Record.append(edit self, later: Record) {
+  proved require later.faults == @faults
+  claim @faults == old @faults and @history == old @history + later.history
+
   @errors += later.errors
   @unexplained.append(later.unexplained)
-  for at, strikes in later.strikes { @strikes[at].append(strikes) }
+  for at, strikes in later.strikes {
+    invariant every i, each in @faults {
+      @strikes[i].is_of(
+        strikes_among(if i < at { @history + later.history } else { @history }, each)
+      )
+    }
+
+    @strikes[at].append(strikes)
+  }
+
+  @history = proof_only(@history + later.history)
 }
 
-pub data Survey {
+pub type Suspects = Map<CoreId, Record>
+
+// What a stretch of chains showed. Its size doesn't depend on their number, length or errors.
+pub type Survey {
   // The sums of the chains' signatures, added up. It's only of use if there were no splits.
-  signature: u64 = 0,
+  pub readonly signature: u64 = 0,
   // The steps that had no winner, each of which ended its chain.
-  splits: Sightings<Place> = Sightings {},
-  suspects: Map<CoreId, Record> = Map(),
+  pub readonly splits: Sightings<Place> = Sightings {},
+  pub readonly suspects: Suspects = Map(),
+  pub readonly stretch: ProofOnly<Stretch>,
+  pub readonly known: ProofOnly<KnownFaults>,
+}
+  claim @stretch.start <= @stretch.end
+  claim @signature == sum_in(@stretch) % pow2(64)
+  claim @splits.is_of(splits_in(@stretch))
+  claim every core: CoreId { history_of(@suspects, core) == errors_in(@stretch, core) }
+  claim are_set_against(@suspects, @known)
+
+spec fn history_of(suspects: Suspects, core: CoreId) -> [Error] {
+  if suspects.get(core) is some(record) { record.history } else { [] }
+}
+
+// Each suspect has made an error, and its record is set against its own known faults.
+spec fn are_set_against(suspects: Suspects, known: KnownFaults) -> Bool {
+  every core, record in suspects {
+    record.errors > 0 and record.faults == faults_for(known, core)
+  }
+}
+
+pub spec fn Survey.covers(
+  self,
+  cluster: Cluster,
+  workload: Workload,
+  start: Count,
+  end: Count,
+) -> Bool {
+  identical(@stretch, Stretch { job: Job { cluster, workload }, start, end })
 }
 
 // The chains are cut up in the same way for any number of threads, so that can't change a survey.
@@ -55,13 +126,21 @@ pub data Survey {
 const part_count = 32
 
 pub fn survey(cluster: Cluster, workload: Workload, known: KnownFaults) -> Survey {
+  claim result.covers(cluster, workload, 0, workload.chains) and identical(result.known, known)
+
   parts = parallel.filled_by(part_count, part => {
     start = part_start(workload.chains, part_count, part)
     Survey.of(cluster, workload, known, start, part_start(workload.chains, part_count, part + 1))
   })
 
-  var total = Survey {}
-  for part in parts { total.append(part) }
+  var total = Survey.of(cluster, workload, known, 0, 0)
+  for done, part in parts {
+    invariant total.covers(cluster, workload, 0, part_start(workload.chains, part_count, done))
+    invariant identical(total.known, known)
+
+    total.append(part)
+  }
+
   total
 }
 
@@ -73,32 +152,90 @@ fn Survey.of(
   start: Count,
   end: Count,
 ) -> Survey {
-  var part = Survey {}
-  for number in start..end { part.add_chain(cluster, workload.chain(number), known) }
+  require start <= end
+  claim result.covers(cluster, workload, start, end) and identical(result.known, known)
+
+  var part = Survey {
+    stretch: proof_only(Stretch { job: Job { cluster, workload }, start, end: start }),
+    known: proof_only(known),
+  }
+
+  for number in start..end {
+    invariant part.covers(cluster, workload, start, number) and identical(part.known, known)
+
+    part.add_chain(cluster, workload.chain(number), known)
+  }
+
   part
 }
 
 fn Survey.add_chain(edit self, cluster: Cluster, chain: Chain, known: KnownFaults) {
+  proved require identical(cluster, @stretch.job.cluster) and identical(known, @known)
+  proved require @stretch.end < Int.max_value()
+    and chain == @stretch.job.workload.chain(@stretch.end)
+  claim identical(@stretch, Stretch { ..old @stretch, end: old @stretch.end + 1 })
+  claim identical(@known, known)
+
+  proof next_chain_joins(@stretch)
+  @stretch = proof_only(Stretch { ..@stretch, end: chain.number + 1 })
   var lockstep = Lockstep(chain)
   while lockstep.position < chain.length {
+    invariant lockstep.is_of(cluster, chain) and lockstep.position <= chain.length
+    invariant are_set_against(@suspects, known)
+    invariant every core: CoreId {
+      history_of(@suspects, core)
+        == history_of(old @suspects, core) + chain_errors(cluster, chain, lockstep.position, core)
+    }
+
     errors = lockstep.step(cluster) else {
+      proof split_ends_chain(cluster, chain, lockstep.position, chain.length)
       @splits.add(lockstep.place())
       return
     }
 
-    for error in errors {
-      faults = faults_for(known, error.core)
-      @suspects.get_or_insert_by(error.core, () => Record(faults)).add(faults, error)
-    }
+    add_errors(edit @suspects, errors, known)
   }
 
   @signature = @signature +% lockstep.signature.sum
 }
 
+fn add_errors(edit suspects: Suspects, errors: [Error], known: KnownFaults) {
+  proved require are_set_against(suspects, known)
+
+  claim are_set_against(suspects, known)
+  claim every core: CoreId {
+    history_of(suspects, core)
+      == history_of(old suspects, core) + errors.filter(error => error.core == core)
+  }
+
+  for at, error in errors {
+    invariant are_set_against(suspects, known)
+    invariant every core: CoreId {
+      history_of(suspects, core)
+        == history_of(old suspects, core) + errors[..at].filter(each => each.core == core)
+    }
+
+    faults = faults_for(known, error.core)
+    suspects.get_or_insert_by(error.core, () => Record(faults)).add(faults, error)
+  }
+}
+
 fn Survey.append(edit self, later: Survey) {
+  proved require later.stretch.follows(@stretch) and identical(later.known, @known)
+  claim identical(@stretch, Stretch { ..old @stretch, end: later.stretch.end })
+  claim identical(@known, old @known)
+
+  proof stretches_join(@stretch, later.stretch)
+  @stretch = proof_only(Stretch { ..@stretch, end: later.stretch.end })
   @signature = @signature +% later.signature
   @splits.append(later.splits)
   for core, record in later.suspects {
+    invariant are_set_against(@suspects, @known)
+    invariant every id: CoreId {
+      added: [Error] = if _rest.has(id) { [] } else { history_of(later.suspects, id) }
+      history_of(@suspects, id) == history_of(old @suspects, id) + added
+    }
+
     if edit @suspects.get(core) is some(earlier) {
       earlier.append(record)
     } else {

@@ -6,6 +6,7 @@ import ./fault { CoreId }
 import ./lockstep { Error, Place }
 import ./model { State, answer_with }
 import ./signature { Signature, fold }
+import ./tally { Job, Stretch }
 import ./vote { winner_of }
 
 // The cores' state after the chain's first steps, or none if one of those had no winner.
@@ -35,4 +36,90 @@ pub spec fn errors_at(cluster: Cluster, chain: Chain, position: Count, core: Cor
 
   place = Place { chain: chain.number, step: position }
   [Error { core, place, previous, operation, wrong_bits: answer ^ winner }]
+}
+
+// The core's errors in the chain's first steps, in order.
+pub spec fn chain_errors(cluster: Cluster, chain: Chain, steps: Count, core: CoreId) -> [Error] {
+  decreases steps
+
+  if steps == 0 { return [] }
+  chain_errors(cluster, chain, steps - 1, core) + errors_at(cluster, chain, steps - 1, core)
+}
+
+// The one of the chain's first steps that had no winner, if any.
+pub spec fn chain_splits(cluster: Cluster, chain: Chain, steps: Count) -> [Place] {
+  decreases steps
+  claim result.is_empty() == (voted_state(cluster, chain, steps) is not none)
+
+  if voted_state(cluster, chain, steps) is not none { return [] }
+  earlier = chain_splits(cluster, chain, steps - 1)
+  if earlier.is_empty() { [Place { chain: chain.number, step: steps - 1 }] } else { earlier }
+}
+
+pub spec fn chain_sum(cluster: Cluster, chain: Chain) -> u64 {
+  voted_state(cluster, chain, chain.length)?.signature.sum else 0
+}
+
+// The core's errors on a stretch of chains, in order of chain and step.
+pub spec fn errors_in(stretch: Stretch, core: CoreId) -> [Error] {
+  Job { cluster, workload } = stretch.job
+  range_list(stretch.start, stretch.end)
+    .flat_map(number => chain_errors(cluster, workload.chain(number), workload.steps, core))
+}
+
+pub spec fn splits_in(stretch: Stretch) -> [Place] {
+  Job { cluster, workload } = stretch.job
+  range_list(stretch.start, stretch.end)
+    .flat_map(number => chain_splits(cluster, workload.chain(number), workload.steps))
+}
+
+pub spec fn sum_in(stretch: Stretch) -> Int {
+  Job { cluster, workload } = stretch.job
+  range_list(stretch.start, stretch.end).sum(number => chain_sum(cluster, workload.chain(number)))
+}
+
+// Nothing happens after a step with no winner.
+pub proof fn split_ends_chain(cluster: Cluster, chain: Chain, position: Count, steps: Count) {
+  require position < steps
+  require voted_state(cluster, chain, position) is not none
+  require voted_state(cluster, chain, position + 1) is none
+  decreases steps
+
+  claim voted_state(cluster, chain, steps) is none
+  claim chain_splits(cluster, chain, steps) == [Place { chain: chain.number, step: position }]
+  claim every core: CoreId {
+    chain_errors(cluster, chain, steps, core) == chain_errors(cluster, chain, position, core)
+  }
+
+  if steps > position + 1 { split_ends_chain(cluster, chain, position, steps - 1) }
+}
+
+pub proof fn stretches_join(earlier: Stretch, later: Stretch) {
+  require later.follows(earlier)
+
+  spec both = Stretch { ..earlier, end: later.end }
+  claim sum_in(both) == sum_in(earlier) + sum_in(later)
+  claim splits_in(both) == splits_in(earlier) + splits_in(later)
+  claim every core: CoreId {
+    errors_in(both, core) == errors_in(earlier, core) + errors_in(later, core)
+  }
+
+  range_list_join(earlier.start, earlier.end, later.end)
+}
+
+// The next chain is a stretch of its own.
+pub proof fn next_chain_joins(earlier: Stretch) {
+  require earlier.start <= earlier.end < Int.max_value()
+
+  spec cluster = earlier.job.cluster
+  spec chain = earlier.job.workload.chain(earlier.end)
+  spec both = Stretch { ..earlier, end: earlier.end + 1 }
+  claim sum_in(both) == sum_in(earlier) + chain_sum(cluster, chain)
+  claim splits_in(both) == splits_in(earlier) + chain_splits(cluster, chain, chain.length)
+  claim every core: CoreId {
+    errors_in(both, core)
+      == errors_in(earlier, core) + chain_errors(cluster, chain, chain.length, core)
+  }
+
+  stretches_join(earlier, Stretch { job: earlier.job, start: earlier.end, end: earlier.end + 1 })
 }
