@@ -5,10 +5,10 @@
 // never takes an explanation away, so that finds the same faults as taking the errors one by one.
 import parallel
 import ./cluster { Cluster }
-import ./fault { CoreId, Fault }
+import ./fault { CoreId }
 import ./finding { Finding, explain }
 import ./lockstep { Error }
-import ./survey { Survey, survey }
+import ./survey { KnownFaults, Survey, faults_for, survey }
 import ./tally { Workload }
 
 const max_faults_per_core = 8
@@ -19,13 +19,35 @@ pub type Findings = Map<CoreId, List<Finding>>
 // The survey is the one that was made with these findings' faults.
 pub data Audit { findings: Findings, survey: Survey }
 
+// Each finding's short test gets the core that it's filed under outvoted.
+pub spec fn all_blame_their_cores(findings: Findings, cluster: Cluster) -> Bool {
+  every core, own in findings {
+    every finding in own { finding.blames(cluster, core) }
+  }
+}
+
+spec fn are_faults_of(known: KnownFaults, findings: Findings) -> Bool {
+  every core, own in findings { faults_for(known, core) == own.map(finding => finding.fault) }
+}
+
 pub fn audit(cluster: Cluster, workload: Workload) -> Audit {
+  claim result.survey.covers(cluster, workload, 0, workload.chains)
+  claim are_faults_of(result.survey.known, result.findings)
+  claim all_blame_their_cores(result.findings, cluster)
+
   var findings = Findings()
 
   // Most faults show in the first chains, and finding them there saves surveying all of the rest.
   _ = find_faults(edit findings, cluster, Workload { ..workload, chains: workload.chains / 32 })
   last_survey = find_faults(edit findings, cluster, workload)
-  listed = Map.of_pairs(findings.map((core, own) => (core, without_combinations(own))))
+
+  var listed = Findings()
+  for core, own in findings {
+    invariant all_blame_their_cores(listed, cluster)
+
+    listed[core] = without_combinations(own)
+  }
+
   if listed == findings { return Audit { findings, survey: last_survey } }
 
   // A fault that's left out may have been the only one to explain some errors.
@@ -34,12 +56,21 @@ pub fn audit(cluster: Cluster, workload: Workload) -> Audit {
 
 // Adds to the findings until a survey has nothing more to diagnose, and returns that survey.
 fn find_faults(edit findings: Findings, cluster: Cluster, workload: Workload) -> Survey {
+  proved require all_blame_their_cores(findings, cluster)
+  claim all_blame_their_cores(findings, cluster)
+  claim result.covers(cluster, workload, 0, workload.chains)
+    and are_faults_of(result.known, findings)
+
   loop {
+    invariant all_blame_their_cores(findings, cluster)
+
     latest = survey(cluster, workload, faults_in(findings))
     errors = errors_to_diagnose(latest)
     if errors.is_empty() { return latest }
 
     for finding in parallel.map(errors, error => Finding(cluster, error)) {
+      invariant all_blame_their_cores(findings, cluster)
+
       findings.get_or_insert(finding.diagnosed.core, []).push(finding)
     }
   }
@@ -53,6 +84,8 @@ fn errors_to_diagnose(latest: Survey) -> List<Error> {
 
 // Leaves out each fault that was only others striking together.
 fn without_combinations(findings: [Finding]) -> List<Finding> {
+  claim every finding in result { findings.has(finding) }
+
   faults = findings.map(finding => finding.fault)
   findings.filter(finding => {
     smaller = faults.filter(fault => fault.flips.count_ones() < finding.fault.flips.count_ones())
@@ -60,6 +93,8 @@ fn without_combinations(findings: [Finding]) -> List<Finding> {
   })
 }
 
-fn faults_in(findings: Findings) -> Map<CoreId, List<Fault>> {
+fn faults_in(findings: Findings) -> KnownFaults {
+  claim are_faults_of(result, findings)
+
   Map.of_pairs(findings.map((core, own) => (core, own.map(finding => finding.fault))))
 }

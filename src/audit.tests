@@ -1,5 +1,6 @@
 import sim
 import ./chain { Chain }
+import ./fault { Fault }
 import ./helpers { cluster_with }
 import ./lockstep { Place }
 import ./ops { Op }

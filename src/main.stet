@@ -83,6 +83,11 @@ fn make_cluster(size: CoreCount, faults: [Fault]) -> Cluster {
 
 // Plants the faults, says which were made up, and limits the threads.
 fn set_up(options: ScanOptions) -> (Cluster, Workload) {
+  claim if succeeds {
+    result.0.size == options.cores
+      and result.1 == Workload { seed: options.seed, chains: options.chains, steps: options.steps }
+  }
+
   planted = random_faults(options.seed, options.cores, options.plant)
   cluster = make_cluster(options.cores, parse_faults(options.faults) + planted)
   for fault in planted { Console.print("Planted --fault {fault}") }
@@ -129,11 +134,34 @@ fn run_scan(options: ScanOptions) -> u8 {
 }
 
 fn run_audit(options: ScanOptions) -> u8 {
+  // Each suspect that's reported is the audit's, and comes with its own record and findings.
+  claim before report.audit_suspect_lines(core, record, own) {
+    any audit(_, _) returned found {
+      found.survey.suspects.get(core) == record
+        and found.findings.get(core) is some(listed)
+        and listed == own
+    }
+  }
+
+  // The audit is the one that was asked for, and the exit code says what it found.
+  claim if succeeds {
+    any audit(cluster, workload) returned found {
+      cluster.size == options.cores
+        and workload
+          == Workload { seed: options.seed, chains: options.chains, steps: options.steps }
+        and report.audit_suspect_lines.calls.size == found.survey.suspects.size
+        and (result == 1) == (found.survey.suspects.size > 0)
+        and (result == 0) == (found.survey.suspects.size == 0 and found.survey.splits.count == 0)
+    }
+  }
+
   (cluster, workload) = set_up(options)
   Audit { findings, survey } = audit(cluster, workload)
   Console.print(report.workload_line(cluster.size, workload))
   Console.print(report.audit_outcome_line(survey))
-  for core in survey.suspects.keys().sorted() {
+  for at, core in survey.suspects.keys().sorted() {
+    invariant report.audit_suspect_lines.calls.size == at
+
     lines = report.audit_suspect_lines(core, survey.suspects[core], findings[core])
     Console.print("\n" + lines.join("\n"))
   }
