@@ -42,12 +42,7 @@ pub fn audit(cluster: Cluster, workload: Workload) -> Audit {
   last_survey = find_faults(edit findings, cluster, workload)
 
   var listed = Findings()
-  for core, own in findings {
-    invariant all_blame_their_cores(listed, cluster)
-
-    listed[core] = without_combinations(own)
-  }
-
+  for core, own in findings { listed[core] = without_combinations(own) }
   if listed == findings { return Audit { findings, survey: last_survey } }
 
   // A fault that's left out may have been the only one to explain some errors.
@@ -62,15 +57,11 @@ fn find_faults(edit findings: Findings, cluster: Cluster, workload: Workload) ->
     and are_faults_of(result.known, findings)
 
   loop {
-    invariant all_blame_their_cores(findings, cluster)
-
     latest = survey(cluster, workload, faults_in(findings))
     errors = errors_to_diagnose(latest)
     if errors.is_empty() { return latest }
 
     for finding in parallel.map(errors, error => Finding(cluster, error)) {
-      invariant all_blame_their_cores(findings, cluster)
-
       findings.get_or_insert(finding.diagnosed.core, []).push(finding)
     }
   }

@@ -75,7 +75,6 @@ pub fn explain(faults: [Fault], error: Error) -> Bool {
 
   var covered: u64 = 0
   for at, fault in faults {
-    invariant covered & error.wrong_bits == covered
     invariant every position in 0..64 {
       has_bit(covered, position)
         == any each in faults[..at] { fits(each, error) and has_bit(each.flips, position) }

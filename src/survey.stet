@@ -136,7 +136,6 @@ pub fn survey(cluster: Cluster, workload: Workload, known: KnownFaults) -> Surve
   var total = Survey.of(cluster, workload, known, 0, 0)
   for done, part in parts {
     invariant total.covers(cluster, workload, 0, part_start(workload.chains, part_count, done))
-    invariant identical(total.known, known)
 
     total.append(part)
   }

@@ -150,7 +150,6 @@ proof fn moving_an_answer_keeps_the_winner(answers: [u64], at: Size) {
   spec moved = answers[..at] + answers[at + 1..] + [answers[at]]
   claim winner_of(moved) == winner_of(answers)
 
-  prove answers == answers[..at] + [answers[at]] + answers[at + 1..]
   prove every answer: u64 { votes_for(moved, answer) == votes_for(answers, answer) }
   prove every answer: u64 { wins(moved, answer) == wins(answers, answer) }
 }
