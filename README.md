@@ -28,6 +28,44 @@ Run that short test again, on every core:
     7 of 8 cores give 0x0.
     Core 5 gives 0x1000.
 
+A scan learns nothing past a chain's first error, and only asks four witnesses about a short test.
+**If several cores are faulty, or one has several faults, run `audit`.** It takes the same options,
+but the cores vote on every step and all go on from the winning result. It counts each suspect's
+errors, and lists up to eight of its faults:
+
+    $ tmp/corefinder audit --chains 10 --steps 5000 \
+        -f core=5,op=mul,a0-3=1,flip=12 -f core=5,op=copy,a60-63=1,flip=3,after=div
+    8 cores each ran 10 chains of 5,000 operations, from seed 1.
+    Found 1 suspect. The cores that won the votes give signature 10638c6631fb44e7.
+
+    Suspect: core 5
+      outvoted     on 439 steps
+
+    Fault 1 of core 5
+      struck       on 409 steps
+      first error  chain 0, step 161
+      operation    mul
+      trigger      a0-3=1
+      wrong bits   12
+      short test   mul:0xf:0x0
+      its result   0x1000, against 0x0 from 7 cores
+
+    Fault 2 of core 5
+      struck       on 30 steps
+      first error  chain 0, step 1265
+      operation    copy, right after div
+      trigger      a60-63=1
+      wrong bits   3
+      short test   div:0x0:0x0 copy:0xf000000000000000:0x0
+      its result   0xf000000000000008, against 0xf000000000000000 from 7 cores
+
+`struck` counts the errors that a fault fits, so one error can count for two faults. If the listed
+faults don't explain all of a core's errors, an `unexplained` line counts the rest. NOTES.md has the
+exact rules.
+
+In either command, the largest group of cores that agree wins a vote, if there's no tie. It needn't
+be a majority, so cores that share a fault can get healthy ones blamed.
+
 `tmp/corefinder scan --plant 2 --seed 7` makes up two faults and looks for them, and
 `tmp/corefinder list --chain 3 --steps 10` prints a chain's operations with their right results.
 Each command's `--help` has its options.
@@ -50,6 +88,8 @@ Each command's `--help` has its options.
 | `a3=1`, `b8-15=0` | Optional: only when these bits of the operands a and b have that value |
 | `after=div` | Optional: only right after that operation |
 
+A fault strikes every time that its data comes up. Those that come and go aren't simulated.
+
 The operations work on 64-bit words. They are `add`, `sub`, `mul`, `mulh` (the product's high half),
 `div` (by b's low half), `and`, `or`, `xor`, `rotl`, `copy` (a), `copylo` (a's low half into b) and
 `copyrev` (a, with its bytes reversed).
@@ -59,9 +99,14 @@ threads. Each bit in a trigger makes it about half as likely, so one of more tha
 need more `--chains`. Memory has a ceiling that depends on the cores, their faults and the threads,
 and not on the number of chains or their length.
 
+The default audit takes one to three seconds with a few faults, and six if every step has an error.
+It keeps no list of errors, so it goes through the chains again when it finds a fault late, up to
+ten times in all. Every core votes on each short test, so diagnosing takes time in proportion to the
+faults times the cores: about three seconds for each fault among a million cores.
+
 ## What's proved
 The claims compare the code with src/model.stet, a plain account of what a core with given faults
-does on a chain.
+does on a chain, and src/voted.stet, which does the same for cores that vote on every step.
 
 **The cores**
 - Each core has just the faults that name it. The vector code gives it the signature that it gives
@@ -80,46 +125,68 @@ does on a chain.
 - A scan exits with 1 just when there's a suspect, and with 0 just when there's neither a suspect nor
   a chain with no winner.
 
-**A diagnosis**
+**An audit**
+- The suspects are just the cores that lost a step's vote. Their numbers of errors, the chains with
+  no winner, the first such step and the signature are all exact. No errors can hide each other.
+- While more than half of three or more cores give each step's right result, the suspects are just
+  the cores that gave a wrong one, every wrong result is counted, and the signature is the healthy
+  one.
+- For the faults that are listed, `struck`, `first error` and `unexplained` are exact. Which faults
+  are listed is only tested.
+- When every core runs a listed short test, as in `replay`, its suspect is outvoted, with the results
+  and the number of votes that the audit gives.
+- Each suspect in the report is one of the audit's, and comes with its own counts and faults. The
+  exit code follows the same rule as a scan's.
+
+**A scan's diagnosis**
 - It never loops forever. On the test that it ends with, the suspect gives one answer, and at least
   two witnesses give another. Only the witnesses are asked, so **a fault that several of them share
-  can mislead it**.
+  can mislead it**. `audit` asks every core.
 - Every suspect gets a test, and its first error is the first step whose result differs from the
   first witness's. The test has just that step's wrong bits. That's provided that no two of the cores
   involved have the same running signature after different results.
 - The test keeps the operand bits and the previous op that the first error needed. Nothing else can
   go: dropping any other earlier operation, or clearing any other bit, loses those wrong bits.
 - The triggering bits are just those whose flip alone, in the first error or in the test, puts a
-  wrong bit right.
+  wrong bit right, apart from any that aren't true of the first error.
 - If the suspect has one fault and its witnesses have none, the operation, triggering bits and wrong
   bits are exactly that fault's. Finding its `after` is only tested.
+
+An audit shrinks its tests and finds their triggers with the same proved code. Each fault that it
+finds fits the error that was diagnosed, so its trigger is true of that error.
 
 **Signatures**
 - A core that gets every result right has the healthy signature.
 - Its first wrong result always changes its running signature. That lasts to the chain's end if no
   later result differs. But later results usually do differ, since they read the wrong one, and
   it isn't proved that their changes never cancel it out. **Two faults can be crafted to hide each
-  other**, and the scan then misses them.
+  other**, and the scan then misses them. `audit` doesn't.
 
 **Memory**
-- A step allocates nothing, alone or in vector code. A tally keeps at most one entry for each core,
-  with at most four witnesses.
+- A scan's step allocates nothing, alone or in vector code. A tally keeps at most one entry for each
+  core, with at most four witnesses.
 
 The proofs are about calls that return, and don't rule out a panic or running out of memory. They
 rely on Stet's parallel loops giving a plain loop's results.
 
 ## What's only tested
 - What the model shares with the code: each op's right answer, how a fault's `after` and `flip` act,
-  and how a seed becomes steps. Fixed examples hold a seed's operations and signatures in place.
+  when a fault fits an error, and how a seed becomes steps. Fixed examples hold a seed's operations
+  and signatures in place.
 - Reading the command line and its faults, making up faults for `--plant`, and the report's words.
 - `list` and `replay`, though they use the proved core, and `replay` the proved vote.
-- That real threads and vectors give the same report, with blames, ties, both or neither.
+- That real threads and vectors give the same report, with blames, ties, both or neither. An audit
+  cuts up its work in the same way for any number of threads.
+- That an audit lists the faults that taking a suspect's errors one by one gives, with at most eight,
+  and without those that were only others striking together. It's compared with a plain model.
 - That one wrong bit at any step changes the chain's signature, even when later steps read it.
 - That ordinary errors don't hide each other, on ten million short chains for each op.
 - That a diagnosis describes the faults that made the first error, when the suspect has several, or
   its witnesses have their own that flip other bits.
 - That a vote among many cores is quick, however they disagree.
-- That a long scan or diagnosis fits in the same memory as a short one.
+- That a long scan, audit or diagnosis fits in the same memory as a short one.
 
 The built program's memory was measured by hand, on four threads. It's under 2 MB for 8 cores, with
 50 million chains or 30 million steps, 7 MB for 2,000 faulty cores, and 70 MB for a million cores.
+An audit of 8 cores is under 2 MB too, with 250 million errors, and one of a million cores takes
+90 MB. It keeps up to 32 sets of counts for each suspect, so 2,000 faulty cores took up to 15 MB.
