@@ -16,9 +16,12 @@ None.
    that gave a wrong one, counts every wrong result, and prints the healthy signature.
 8. Given any short test that an audit prints, `replay` with the same cores and faults blames that
    suspect.
-9. An audit's report is the same on any number of threads, and a longer audit takes no more memory,
-   however many errors it meets.
+9. An audit's report is the same on any number of threads, and its memory has a ceiling, however
+   long it is and however many errors it meets.
 10. A trigger is true of the error that was diagnosed.
+11. A run with `--stop` finds a suspect just when the same run without it does.
+12. Apart from its `Stopped early` line, a run with `--stop` gives the report and the exit code of a
+    run without it that asks for the number of chains that it ran.
 
 ## Other rules
 - Chains, steps, cores and bits are numbered from 0. There are from 2 to 2^32 cores, and two can
@@ -57,3 +60,8 @@ None.
 - At the end, an audit leaves out each fault whose diagnosed error is explained by others that each
   have fewer wrong bits. A fault that's left out still counts toward the eight, and as one of those
   others.
+- With `--stop`, a run ends with the lowest-numbered chain in which a core was outvoted, on any number
+  of threads. Later chains that other threads had reached count as not run. A vote with no winner
+  doesn't stop a run, but an error that an audit met earlier in the same chain does.
+- A run that stops early takes about as long as one that asks for just the chains that it ran,
+  whatever `--chains` is. One that finds nothing takes about as long as it does without `--stop`.
