@@ -107,6 +107,7 @@ fn expect_plain_audit(cluster: Cluster, workload: Workload) {
   for number in 0..workload.chains { votes.add_chain(cluster, workload.chain(number)) }
 
   Audit { findings, survey } = audit(cluster, workload)
+  expect survey.chains == workload.chains
   expect survey.splits == sightings_of(votes.splits)
   if votes.splits.is_empty() { expect survey.signature == votes.signature }
   expect survey.suspects.keys().sorted()

@@ -59,26 +59,26 @@ pub proof fn right_majorities_decide_an_audit(
 proof fn right_results_win_every_chain(stretch: Stretch) {
   require stretch.start == 0
   require every number in 0..stretch.end {
-    most_are_always_right(stretch.job.cluster, stretch.job.workload.chain(number))
+    most_are_always_right(stretch.job.cluster, stretch.job.chain(number))
   }
 
   decreases stretch.end
 
   spec cluster = stretch.job.cluster
-  spec workload = stretch.job.workload
+  spec job = stretch.job
   claim splits_in(stretch).is_empty()
   claim sum_in(stretch)
-    == range_list(0, stretch.end).sum(number => healthy_signature(workload.chain(number)).sum)
+    == range_list(0, stretch.end).sum(number => healthy_signature(job.chain(number)).sum)
   claim every core: CoreId {
     errors_in(stretch, core).size == range_list(0, stretch.end)
-      .sum(number => wrong_results(cluster, workload.chain(number), workload.steps, core))
+      .sum(number => wrong_results(cluster, job.chain(number), job.steps, core))
   }
 
   if stretch.end > 0 {
     earlier = Stretch { ..stretch, end: stretch.end - 1 }
     right_results_win_every_chain(earlier)
     next_chain_joins(earlier)
-    right_results_win(cluster, workload.chain(earlier.end), workload.steps)
+    right_results_win(cluster, job.chain(earlier.end), job.steps)
   }
 }
 

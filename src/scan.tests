@@ -21,6 +21,7 @@ test "a scan matches going through the chains one at a time" (seed: u64) {
     healthy = healthy +% final_signature(Core.healthy(), chain).sum
   }
 
+  expect tally.chains == workload.chains
   expect tally.signature == healthy
   expect tally.splits is none
 

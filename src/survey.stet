@@ -86,6 +86,7 @@ pub type Suspects = Map<CoreId, Record>
 
 // What a stretch of chains showed. Its size doesn't depend on their number, length or errors.
 pub type Survey {
+  pub readonly chains: Count = 0,
   // The sums of the chains' signatures, added up. It's only of use if there were no splits.
   pub readonly signature: u64 = 0,
   // The steps that had no winner, each of which ended its chain.
@@ -94,7 +95,7 @@ pub type Survey {
   pub readonly stretch: ProofOnly<Stretch>,
   pub readonly known: ProofOnly<KnownFaults>,
 }
-  claim @stretch.start <= @stretch.end
+  claim @chains == @stretch.end - @stretch.start
   claim @signature == sum_in(@stretch) % pow2(64)
   claim @splits.is_of(splits_in(@stretch))
   claim every core: CoreId { history_of(@suspects, core) == errors_in(@stretch, core) }
@@ -118,7 +119,7 @@ pub spec fn Survey.covers(
   start: Count,
   end: Count,
 ) -> Bool {
-  identical(@stretch, Stretch { job: Job { cluster, workload }, start, end })
+  identical(@stretch, Stretch { job: Job.of(cluster, workload), start, end })
 }
 
 // The chains are cut up in the same way for any number of threads, so that can't change a survey.
@@ -155,7 +156,7 @@ fn Survey.of(
   claim result.covers(cluster, workload, start, end) and identical(result.known, known)
 
   var part = Survey {
-    stretch: proof_only(Stretch { job: Job { cluster, workload }, start, end: start }),
+    stretch: proof_only(Stretch { job: Job.of(cluster, workload), start, end: start }),
     known: proof_only(known),
   }
 
@@ -170,13 +171,13 @@ fn Survey.of(
 
 fn Survey.add_chain(edit self, cluster: Cluster, chain: Chain, known: KnownFaults) {
   proved require identical(cluster, @stretch.job.cluster) and identical(known, @known)
-  proved require @stretch.end < Int.max_value()
-    and chain == @stretch.job.workload.chain(@stretch.end)
+  proved require @stretch.end < Int.max_value() and chain == @stretch.job.chain(@stretch.end)
   claim identical(@stretch, Stretch { ..old @stretch, end: old @stretch.end + 1 })
   claim identical(@known, known)
 
   proof next_chain_joins(@stretch)
   @stretch = proof_only(Stretch { ..@stretch, end: chain.number + 1 })
+  @chains += 1
   var lockstep = Lockstep(chain)
   while lockstep.position < chain.length {
     invariant lockstep.is_of(cluster, chain) and lockstep.position <= chain.length
@@ -226,6 +227,7 @@ fn Survey.append(edit self, later: Survey) {
 
   proof stretches_join(@stretch, later.stretch)
   @stretch = proof_only(Stretch { ..@stretch, end: later.stretch.end })
+  @chains += later.chains
   @signature = @signature +% later.signature
   @splits.append(later.splits)
   for core, record in later.suspects {

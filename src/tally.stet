@@ -17,19 +17,27 @@ pub data Suspect { first: Blame, chains_lost: Count }
 // The chains on which no signature won.
 pub data Splits { first_chain: Count, count: Count }
 
-// These two only say what a tally is about, for its claims.
-pub data Job { cluster: Cluster, workload: Workload }
+// These two only say what a tally is about, for its claims. They leave out how many chains were
+// asked for, since that changes no vote.
+pub data Job { cluster: Cluster, seed: u64, steps: Count }
 pub data Stretch { job: Job, start: Count, end: Count }
+
+pub spec fn Job.of(cluster: Cluster, workload: Workload) -> Job {
+  Job { cluster, seed: workload.seed, steps: workload.steps }
+}
+
+pub spec fn Job.chain(self, number: Count) -> Chain { Chain(@seed, number, @steps) }
 
 // What a stretch of chains showed. Its size doesn't depend on how many there were.
 pub type Tally {
+  pub readonly chains: Count = 0,
   // The winning signatures' sums, added up. That can be done in parts, on any number of threads.
   pub readonly signature: u64 = 0,
   pub readonly suspects: Map<CoreId, Suspect> = Map(),
   pub readonly splits: Splits? = none,
   pub readonly stretch: ProofOnly<Stretch>,
 }
-  claim @stretch.start <= @stretch.end
+  claim @chains == @stretch.end - @stretch.start
   claim @signature == @stretch.winning_sum() % pow2(64)
   claim @stretch.has_splits(@splits)
   claim every id: CoreId { @stretch.has_suspect(id, @suspects.get(id)) }
@@ -41,15 +49,13 @@ pub spec fn Tally.covers(
   start: Count,
   end: Count,
 ) -> Bool {
-  identical(@stretch, Stretch { job: Job { cluster, workload }, start, end })
+  identical(@stretch, Stretch { job: Job.of(cluster, workload), start, end })
 }
 
-pub spec fn Job.winner(self, number: Count) -> Signature? {
-  winner_on(@cluster, @workload.chain(number))
-}
+pub spec fn Job.winner(self, number: Count) -> Signature? { winner_on(@cluster, @chain(number)) }
 
 pub spec fn Job.loses(self, id: CoreId, number: Count) -> Bool {
-  is_outvoted(@cluster, @workload.chain(number), id)
+  is_outvoted(@cluster, @chain(number), id)
 }
 
 pub spec fn Stretch.winning_sum(self) -> Int {
@@ -75,7 +81,7 @@ pub spec fn Stretch.has_suspect(self, id: CoreId, reported: Suspect?) -> Bool {
   blame.suspect == id
     and blame.holds_in(job.cluster)
     and start <= blame.chain.number < end
-    and blame.chain == job.workload.chain(blame.chain.number)
+    and blame.chain == job.chain(blame.chain.number)
     and (every number in start..blame.chain.number { not job.loses(id, number) })
     and suspect.chains_lost == range_list(start, end).count(number => job.loses(id, number))
 }
@@ -86,7 +92,7 @@ pub fn Tally.of(cluster: Cluster, workload: Workload, start: Count, end: Count) 
   claim result.covers(cluster, workload, start, end)
 
   var tally = Tally {
-    stretch: proof_only(Stretch { job: Job { cluster, workload }, start, end: start }),
+    stretch: proof_only(Stretch { job: Job.of(cluster, workload), start, end: start }),
   }
 
   for number in start..end {
@@ -100,8 +106,7 @@ pub fn Tally.of(cluster: Cluster, workload: Workload, start: Count, end: Count) 
 
 fn Tally.add_chain(edit self, cluster: Cluster, chain: Chain) {
   proved require identical(cluster, @stretch.job.cluster)
-  proved require @stretch.end < Int.max_value()
-    and chain == @stretch.job.workload.chain(@stretch.end)
+  proved require @stretch.end < Int.max_value() and chain == @stretch.job.chain(@stretch.end)
   claim identical(@stretch, Stretch { ..old @stretch, end: old @stretch.end + 1 })
 
   comparison = compare(cluster, chain)
@@ -118,6 +123,7 @@ fn Tally.add_chain(edit self, cluster: Cluster, chain: Chain) {
   }
 
   proof chain_adds_up(before, comparison.blames, @splits, @suspects)
+  @chains += 1
   @stretch = proof_only(Stretch { ..@stretch, end: chain.number + 1 })
 }
 
@@ -138,6 +144,7 @@ pub fn Tally.append(edit self, later: Tally) {
   }
 
   proof tallies_add_up(before, later, @splits, @suspects)
+  @chains += later.chains
   @stretch = proof_only(Stretch { ..@stretch, end: later.stretch.end })
 }
 

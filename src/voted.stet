@@ -6,7 +6,7 @@ import ./fault { CoreId }
 import ./lockstep { Error, Place }
 import ./model { State, answer_with }
 import ./signature { Signature, fold }
-import ./tally { Job, Stretch }
+import ./tally { Stretch }
 import ./vote { winner_of }
 
 // The cores' state after the chain's first steps, or none if one of those had no winner.
@@ -62,20 +62,19 @@ pub spec fn chain_sum(cluster: Cluster, chain: Chain) -> u64 {
 
 // The core's errors on a stretch of chains, in order of chain and step.
 pub spec fn errors_in(stretch: Stretch, core: CoreId) -> [Error] {
-  Job { cluster, workload } = stretch.job
-  range_list(stretch.start, stretch.end)
-    .flat_map(number => chain_errors(cluster, workload.chain(number), workload.steps, core))
+  Stretch { job, start, end } = stretch
+  range_list(start, end)
+    .flat_map(number => chain_errors(job.cluster, job.chain(number), job.steps, core))
 }
 
 pub spec fn splits_in(stretch: Stretch) -> [Place] {
-  Job { cluster, workload } = stretch.job
-  range_list(stretch.start, stretch.end)
-    .flat_map(number => chain_splits(cluster, workload.chain(number), workload.steps))
+  Stretch { job, start, end } = stretch
+  range_list(start, end).flat_map(number => chain_splits(job.cluster, job.chain(number), job.steps))
 }
 
 pub spec fn sum_in(stretch: Stretch) -> Int {
-  Job { cluster, workload } = stretch.job
-  range_list(stretch.start, stretch.end).sum(number => chain_sum(cluster, workload.chain(number)))
+  Stretch { job, start, end } = stretch
+  range_list(start, end).sum(number => chain_sum(job.cluster, job.chain(number)))
 }
 
 // Nothing happens after a step with no winner.
@@ -112,7 +111,7 @@ pub proof fn next_chain_joins(earlier: Stretch) {
   require earlier.start <= earlier.end < Int.max_value()
 
   spec cluster = earlier.job.cluster
-  spec chain = earlier.job.workload.chain(earlier.end)
+  spec chain = earlier.job.chain(earlier.end)
   spec both = Stretch { ..earlier, end: earlier.end + 1 }
   claim sum_in(both) == sum_in(earlier) + chain_sum(cluster, chain)
   claim splits_in(both) == splits_in(earlier) + chain_splits(cluster, chain, chain.length)

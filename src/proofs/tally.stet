@@ -105,9 +105,7 @@ spec fn Job.split_at(self, number: Count) -> Splits? {
 }
 
 spec fn Job.has_blames(self, number: Count, blames: [Blame]) -> Bool {
-  (every blame in blames {
-    blame.chain == @workload.chain(number) and blame.holds_in(@cluster)
-  })
+  (every blame in blames { blame.chain == @chain(number) and blame.holds_in(@cluster) })
     and every id: CoreId {
       blames.count(blame => blame.suspect == id) == Int(@loses(id, number))
     }
