@@ -21,6 +21,13 @@ test "more chains take no more memory, though many are blamed or tied" {
   expect tally.splits is not none
 }
 
+test "more rounds take no more memory, in a run that looks for a suspect and only meets ties" {
+  workload = Workload { seed: 1, chains: each(256, 30_000), steps: 4, stops_early: true }
+  cluster = cluster_with(2, ["core=1,op=add,flip=0"])
+  expect tasks.isolated(limits: kilobytes(200), () => scan(cluster, workload, 1).chains)
+    == workload.chains
+}
+
 // Each of 256 parts used to keep its own evidence against every suspect.
 test "more chains take no more memory when there are many suspects" {
   workload = Workload { seed: 1, chains: each(4, 256), steps: 2 }

@@ -12,22 +12,40 @@ pub type ThreadCount = Int where 1 <= it <= 256
 
 // `threads` only affects how the work is cut up. The tally is the same for any number.
 pub fn scan(cluster: Cluster, workload: Workload, threads: ThreadCount) -> Tally {
-  claim result.covers(cluster, workload, 0, workload.chains)
+  claim result.covers(cluster, workload, 0, result.chains)
+  claim workload.stops_early or result.chains == workload.chains
 
   count = part_count(cluster.size, threads)
-  parts = parallel.filled_by(count, part => {
-    start = part_start(workload.chains, count, part)
-    Tally.of(cluster, workload, start, part_start(workload.chains, count, part + 1))
-  })
-
   var tally = Tally.of(cluster, workload, 0, 0)
-  for done, part in parts {
-    invariant tally.covers(cluster, workload, 0, part_start(workload.chains, count, done))
+  while tally.chains < workload.chains {
+    invariant tally.covers(cluster, workload, 0, tally.chains)
 
-    tally.append(part)
+    first = tally.chains
+    size = round_size(workload, first, threads)
+    parts = parallel.filled_by(count, part => {
+      start = first + part_start(size, count, part)
+      Tally.of(cluster, workload, start, first + part_start(size, count, part + 1))
+    })
+
+    for done, part in parts {
+      invariant tally.covers(cluster, workload, 0, first + part_start(size, count, done))
+
+      tally.append(part)
+      if tally.stops(workload) { return tally }
+    }
   }
 
   tally
+}
+
+// How many chains to share out next. Threads can't be called back once one of them finds a suspect,
+// so a run that may stop goes in rounds. Each adds about an eighth to the chains that are done, so
+// there are few rounds and little of the last is wasted. Every thread gets as many chains.
+pub fn round_size(workload: Workload, done: Count, threads: ThreadCount) -> Count {
+  require done < workload.chains
+
+  left = workload.chains - done
+  if workload.stops_early { min(left, (done / 8 + 1).round_up(threads)) } else { left }
 }
 
 // Many parts keep every thread busy to the end. But each part's tally is kept until then, and may

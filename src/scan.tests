@@ -85,3 +85,36 @@ test "blames and ties together match a plain vote on each chain" (seed: u64) {
     }
   }
 }
+
+// The faults are rarer here, so the first suspect may come in any round, after ties, or never.
+test "a scan that stops early matches one that asks for the chains up to its first suspect" (
+  seed: u64,
+) {
+  size = 2 + Sim.below(8)
+  faults = overlapping_faults(size).map(text => Fault.parse("{text},b0-{Sim.below(3)}=1,b8-11=0"))
+  cluster = Cluster(size, faults)
+  workload = Workload { seed, chains: Sim.below(600), steps: 8 }
+  stopped = scan(cluster, Workload { ..workload, stops_early: true }, sim.one_of([1, 3, 4, 256]))
+
+  ends = scan(cluster, workload, 1).suspects.map((_, suspect) => suspect.first.chain.number + 1)
+  expect stopped.chains == (ends.min() else workload.chains)
+
+  asked = scan(cluster, Workload { ..workload, chains: stopped.chains }, 1)
+  expect (stopped.signature, stopped.splits) == (asked.signature, asked.splits)
+  expect stopped.suspects == asked.suspects
+}
+
+test "rounds are few, and reach little past any chain" {
+  threads = each(1, 3, 4, 256)
+  workload = Workload { seed: 1, chains: Int.max_value(), steps: 1, stops_early: true }
+  var done = 0, rounds = 0
+  while done < workload.chains {
+    size = round_size(workload, done, threads)
+    expect 1 <= size <= done / 8 + threads
+    done += size
+    rounds += 1
+    expect done % threads == 0 or done == workload.chains
+  }
+
+  expect rounds < 400
+}

@@ -7,9 +7,20 @@ import ./cluster { Cluster }
 import ./fault { CoreId }
 import ./signature { Signature }
 
-pub data Workload { seed: u64, chains: Count, steps: Count }
+pub data Workload {
+  seed: u64,
+  chains: Count,
+  steps: Count,
+  // The run ends with the first chain in which a core is outvoted, so `chains` is only a limit.
+  stops_early: Bool = false,
+}
 
 pub fn Workload.chain(self, number: Count) -> Chain { Chain(@seed, number, @steps) }
+
+// The workload that asks for just that many chains, and runs them all.
+pub fn Workload.cut_to(self, chains: Count) -> Workload {
+  Workload { seed: @seed, chains, steps: @steps }
+}
 
 // A core that was outvoted. Only the evidence from the first such chain is kept.
 pub data Suspect { first: Blame, chains_lost: Count }
@@ -86,10 +97,10 @@ pub spec fn Stretch.has_suspect(self, id: CoreId, reported: Suspect?) -> Bool {
     and suspect.chains_lost == range_list(start, end).count(number => job.loses(id, number))
 }
 
-// Runs the chains from `start` up to `end`, in order.
+// Runs the chains from `start` up to `end`, in order, or until one of them stops the run.
 pub fn Tally.of(cluster: Cluster, workload: Workload, start: Count, end: Count) -> Tally {
   require start <= end
-  claim result.covers(cluster, workload, start, end)
+  claim result.covers(cluster, workload, start, start + result.chains)
 
   var tally = Tally {
     stretch: proof_only(Stretch { job: Job.of(cluster, workload), start, end: start }),
@@ -99,9 +110,14 @@ pub fn Tally.of(cluster: Cluster, workload: Workload, start: Count, end: Count) 
     invariant tally.covers(cluster, workload, start, number)
 
     tally.add_chain(cluster, workload.chain(number))
+    if tally.stops(workload) { break }
   }
 
   tally
+}
+
+pub fn Tally.stops(self, workload: Workload) -> Bool {
+  workload.stops_early and not @suspects.is_empty()
 }
 
 fn Tally.add_chain(edit self, cluster: Cluster, chain: Chain) {
