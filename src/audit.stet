@@ -8,6 +8,7 @@ import ./cluster { Cluster }
 import ./fault { CoreId }
 import ./finding { Finding, explain }
 import ./lockstep { Error }
+import ./scan { ThreadCount }
 import ./survey { KnownFaults, Survey, faults_for, survey }
 import ./tally { Workload }
 
@@ -30,40 +31,54 @@ spec fn are_faults_of(known: KnownFaults, findings: Findings) -> Bool {
   every core, own in findings { faults_for(known, core) == own.map(finding => finding.fault) }
 }
 
-pub fn audit(cluster: Cluster, workload: Workload) -> Audit {
-  claim result.survey.covers(cluster, workload, 0, workload.chains)
+pub fn audit(cluster: Cluster, workload: Workload, threads: ThreadCount) -> Audit {
+  claim result.survey.covers(cluster, workload, 0, result.survey.chains)
+  claim workload.stops_early or result.survey.chains == workload.chains
   claim are_faults_of(result.survey.known, result.findings)
   claim all_blame_their_cores(result.findings, cluster)
 
   var findings = Findings()
 
   // Most faults show in the first chains, and finding them there saves surveying all of the rest.
-  _ = find_faults(edit findings, cluster, Workload { ..workload, chains: workload.chains / 32 })
-  last_survey = find_faults(edit findings, cluster, workload)
+  // But a run that stops early only has errors in its last chain.
+  if not workload.stops_early {
+    _ = find_faults(edit findings, cluster, workload.cut_to(workload.chains / 32), threads)
+  }
+
+  last_survey = find_faults(edit findings, cluster, workload, threads)
 
   var listed = Findings()
   for core, own in findings { listed[core] = without_combinations(own) }
   if listed == findings { return Audit { findings, survey: last_survey } }
 
   // A fault that's left out may have been the only one to explain some errors.
-  Audit { findings: listed, survey: survey(cluster, workload, faults_in(listed)) }
+  ran = workload.cut_to(last_survey.chains)
+  Audit { findings: listed, survey: survey(cluster, ran, faults_in(listed), threads) }
 }
 
 // Adds to the findings until a survey has nothing more to diagnose, and returns that survey.
-fn find_faults(edit findings: Findings, cluster: Cluster, workload: Workload) -> Survey {
+fn find_faults(
+  edit findings: Findings,
+  cluster: Cluster,
+  workload: Workload,
+  threads: ThreadCount,
+) -> Survey {
   proved require all_blame_their_cores(findings, cluster)
   claim all_blame_their_cores(findings, cluster)
-  claim result.covers(cluster, workload, 0, workload.chains)
-    and are_faults_of(result.known, findings)
+  claim result.covers(cluster, workload, 0, result.chains) and are_faults_of(result.known, findings)
+  claim workload.stops_early or result.chains == workload.chains
 
+  var latest = survey(cluster, workload, faults_in(findings), threads)
+  ran = workload.cut_to(latest.chains)  // Only the first survey has to look for where to stop.
   loop {
-    latest = survey(cluster, workload, faults_in(findings))
     errors = errors_to_diagnose(latest)
     if errors.is_empty() { return latest }
 
     for finding in parallel.map(errors, error => Finding(cluster, error)) {
       findings.get_or_insert(finding.diagnosed.core, []).push(finding)
     }
+
+    latest = survey(cluster, ran, faults_in(findings), threads)
   }
 }
 

@@ -16,7 +16,7 @@ fn listed_faults(found: Audit, core: CoreId) -> List<Text> {
 const overlapping_pair: [Str] = ["core=1,op=add,a0=1,flip=8", "core=1,op=add,b0=1,flip=9"]
 
 test "two faults that first strike together are listed apart, once each has struck alone" {
-  found = audit(cluster_with(3, overlapping_pair), Workload { seed: 1, chains: 1, steps: 500 })
+  found = audit(cluster_with(3, overlapping_pair), Workload { seed: 1, chains: 1, steps: 500 }, 1)
   expect listed_faults(found, 1).sorted() == overlapping_pair.map(text => "{text}")
 
   record = found.survey.suspects[1]
@@ -25,7 +25,7 @@ test "two faults that first strike together are listed apart, once each has stru
 }
 
 test "until then, they're listed as one" {
-  found = audit(cluster_with(3, overlapping_pair), Workload { seed: 1, chains: 1, steps: 10 })
+  found = audit(cluster_with(3, overlapping_pair), Workload { seed: 1, chains: 1, steps: 10 }, 1)
   expect listed_faults(found, 1) == ["core=1,op=add,a0=1,b0=1,flip=8-9"]
 }
 
@@ -103,11 +103,15 @@ fn sightings_of<T: Plain>(items: [T]) -> Sightings<T> {
 }
 
 fn expect_plain_audit(cluster: Cluster, workload: Workload) {
-  var votes = PlainVotes {}
-  for number in 0..workload.chains { votes.add_chain(cluster, workload.chain(number)) }
+  var votes = PlainVotes {}, chains_run = 0
+  for number in 0..workload.chains {
+    votes.add_chain(cluster, workload.chain(number))
+    chains_run += 1
+    if workload.stops_early and not votes.errors.is_empty() { break }
+  }
 
-  Audit { findings, survey } = audit(cluster, workload)
-  expect survey.chains == workload.chains
+  Audit { findings, survey } = audit(cluster, workload, sim.one_of([1, 3, 4, 256]))
+  expect survey.chains == chains_run
   expect survey.splits == sightings_of(votes.splits)
   if votes.splits.is_empty() { expect survey.signature == votes.signature }
   expect survey.suspects.keys().sorted()
@@ -156,4 +160,24 @@ test "an audit matches the plain model, with faults in any of the cores" (seed: 
 test "an audit matches the plain model, with many faults in one core" (seed: u64) {
   faults = List.filled_by(Sim.below(14), _ => overlapping_fault(1))
   expect_plain_audit(Cluster(3, faults), Workload { seed, chains: Sim.below(70), steps: 30 })
+}
+
+// The faults are rarer here, so the first error may come in any round, after ties, or never.
+test "an audit that stops early matches the plain model" (seed: u64) {
+  size = 2 + Sim.below(4)
+  faults = List.filled_by(Sim.below(4 * size), _ => {
+    var fault = overlapping_fault(Sim.below(size))
+    fault.trigger.add(:a, 0x3f00, true)
+    fault
+  })
+
+  workload = Workload { seed, chains: Sim.below(400), steps: 12, stops_early: true }
+  expect_plain_audit(Cluster(size, faults), workload)
+}
+
+test "an audit that stops early still leaves out a fault that was others striking together" {
+  workload = Workload { seed: 1, chains: 9, steps: 500, stops_early: true }
+  found = audit(cluster_with(3, overlapping_pair), workload, 4)
+  expect found.survey.chains == 1
+  expect listed_faults(found, 1).sorted() == overlapping_pair.map(text => "{text}")
 }

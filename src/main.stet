@@ -136,7 +136,7 @@ fn run_scan(options: ScanOptions) -> u8 {
 fn run_audit(options: ScanOptions) -> u8 {
   // Each suspect that's reported is the audit's, and comes with its own record and findings.
   claim before report.audit_suspect_lines(core, record, own) {
-    any audit(_, _) returned found {
+    any audit(_, _, _) returned found {
       found.survey.suspects.get(core) == record
         and found.findings.get(core) is some(listed)
         and listed == own
@@ -145,7 +145,7 @@ fn run_audit(options: ScanOptions) -> u8 {
 
   // The audit is the one that was asked for, and the exit code says what it found.
   claim if succeeds {
-    any audit(cluster, workload) returned found {
+    any audit(cluster, workload, _) returned found {
       cluster.size == options.cores
         and workload
           == Workload { seed: options.seed, chains: options.chains, steps: options.steps }
@@ -156,7 +156,7 @@ fn run_audit(options: ScanOptions) -> u8 {
   }
 
   (cluster, workload) = set_up(options)
-  Audit { findings, survey } = audit(cluster, workload)
+  Audit { findings, survey } = audit(cluster, workload, cores.count())
   Console.print(report.workload_line(cluster.size, workload))
   Console.print(report.audit_outcome_line(survey))
   for at, core in survey.suspects.keys().sorted() {

@@ -26,6 +26,8 @@ test "more rounds take no more memory, in a run that looks for a suspect and onl
   cluster = cluster_with(2, ["core=1,op=add,flip=0"])
   expect tasks.isolated(limits: kilobytes(200), () => scan(cluster, workload, 1).chains)
     == workload.chains
+  expect tasks.isolated(limits: kilobytes(100), () => audit(cluster, workload, 1).survey.chains)
+    == workload.chains
 }
 
 // Each of 256 parts used to keep its own evidence against every suspect.
@@ -59,7 +61,7 @@ test "a longer audit takes no more memory, however many errors and ties it meets
   faults = Op.all.map(op => Fault.parse("core=1,op={op.mnemonic},flip=0"))
   cluster = Cluster(each(2, 3), faults)
   workload = Workload { seed: 1, chains, steps }
-  survey = tasks.isolated(limits: kilobytes(100), () => audit(cluster, workload).survey)
+  survey = tasks.isolated(limits: kilobytes(100), () => audit(cluster, workload, 1).survey)
   if cluster.size == 2 {
     expect survey.splits.count == chains
   } else {

@@ -5,7 +5,7 @@ import ./cluster { Cluster }
 import ./fault { CoreId, Fault }
 import ./finding { explain, fits, is_explained }
 import ./lockstep { Error, Lockstep, Place }
-import ./scan { part_start }
+import ./scan { ThreadCount, part_start, round_size }
 import ./sightings { Sightings }
 import ./tally { Job, Stretch, Workload }
 import ./voted {
@@ -122,29 +122,42 @@ pub spec fn Survey.covers(
   identical(@stretch, Stretch { job: Job.of(cluster, workload), start, end })
 }
 
-// The chains are cut up in the same way for any number of threads, so that can't change a survey.
-// Each part is kept to the end and may name nearly every core, so there are only a few.
+// Each part is kept to its round's end and may name nearly every core, so there are only a few.
 const part_count = 32
 
-pub fn survey(cluster: Cluster, workload: Workload, known: KnownFaults) -> Survey {
-  claim result.covers(cluster, workload, 0, workload.chains) and identical(result.known, known)
-
-  parts = parallel.filled_by(part_count, part => {
-    start = part_start(workload.chains, part_count, part)
-    Survey.of(cluster, workload, known, start, part_start(workload.chains, part_count, part + 1))
-  })
+// `threads` only affects the size of the rounds. The survey is the same for any number.
+pub fn survey(
+  cluster: Cluster,
+  workload: Workload,
+  known: KnownFaults,
+  threads: ThreadCount,
+) -> Survey {
+  claim result.covers(cluster, workload, 0, result.chains) and identical(result.known, known)
+  claim workload.stops_early or result.chains == workload.chains
 
   var total = Survey.of(cluster, workload, known, 0, 0)
-  for done, part in parts {
-    invariant total.covers(cluster, workload, 0, part_start(workload.chains, part_count, done))
+  while total.chains < workload.chains {
+    invariant total.covers(cluster, workload, 0, total.chains) and identical(total.known, known)
 
-    total.append(part)
+    first = total.chains
+    size = round_size(workload, first, min(threads, part_count))
+    parts = parallel.filled_by(part_count, part => {
+      start = first + part_start(size, part_count, part)
+      Survey.of(cluster, workload, known, start, first + part_start(size, part_count, part + 1))
+    })
+
+    for done, part in parts {
+      invariant total.covers(cluster, workload, 0, first + part_start(size, part_count, done))
+
+      total.append(part)
+      if total.stops(workload) { return total }
+    }
   }
 
   total
 }
 
-// Runs the chains from `start` up to `end`, in order.
+// Runs the chains from `start` up to `end`, in order, or until one of them stops the run.
 fn Survey.of(
   cluster: Cluster,
   workload: Workload,
@@ -153,7 +166,8 @@ fn Survey.of(
   end: Count,
 ) -> Survey {
   require start <= end
-  claim result.covers(cluster, workload, start, end) and identical(result.known, known)
+  claim result.covers(cluster, workload, start, start + result.chains)
+    and identical(result.known, known)
 
   var part = Survey {
     stretch: proof_only(Stretch { job: Job.of(cluster, workload), start, end: start }),
@@ -164,9 +178,14 @@ fn Survey.of(
     invariant part.covers(cluster, workload, start, number) and identical(part.known, known)
 
     part.add_chain(cluster, workload.chain(number), known)
+    if part.stops(workload) { break }
   }
 
   part
+}
+
+fn Survey.stops(self, workload: Workload) -> Bool {
+  workload.stops_early and not @suspects.is_empty()
 }
 
 fn Survey.add_chain(edit self, cluster: Cluster, chain: Chain, known: KnownFaults) {
