@@ -35,8 +35,9 @@ data ScanOptions {
   faults: List<Text>,         // plant this fault
   plant: Count = 0,           // plant a random fault in this many cores
   seed: u64 = 1,              // chooses the operations and the random faults
-  chains: Positive = 1000,    // how many chains each core runs
+  chains: Positive = 1000,    // how many chains each core runs, or the most with --stop
   steps: Positive = 100_000,  // how many operations a chain has
+  stop: Bool,                 // end after the first chain in which a core is outvoted
   threads: Positive?,         // use at most this many real threads
 } where plant <= cores, "--plant is above --cores"
 
@@ -81,11 +82,14 @@ fn make_cluster(size: CoreCount, faults: [Fault]) -> Cluster {
   }
 }
 
+spec fn ScanOptions.workload(self) -> Workload {
+  Workload { seed: @seed, chains: @chains, steps: @steps, stops_early: @stop }
+}
+
 // Plants the faults, says which were made up, and limits the threads.
 fn set_up(options: ScanOptions) -> (Cluster, Workload) {
   claim if succeeds {
-    result.0.size == options.cores
-      and result.1 == Workload { seed: options.seed, chains: options.chains, steps: options.steps }
+    result.0.size == options.cores and result.1 == options.workload()
   }
 
   planted = random_faults(options.seed, options.cores, options.plant)
@@ -93,7 +97,16 @@ fn set_up(options: ScanOptions) -> (Cluster, Workload) {
   for fault in planted { Console.print("Planted --fault {fault}") }
   if options.threads is some(threads) { cores.at_most(threads) }
 
-  (cluster, Workload { seed: options.seed, chains: options.chains, steps: options.steps })
+  ScanOptions { seed, chains, steps, stop, .. } = options
+  (cluster, Workload { seed, chains, steps, stops_early: stop })
+}
+
+fn print_summary(core_count: Size, workload: Workload, chains_run: Count, outcome: Str) {
+  Console.print(report.workload_line(core_count, workload.cut_to(chains_run)))
+  Console.print(outcome)
+  if chains_run < workload.chains {
+    Console.print(report.stopped_line(workload.chains - chains_run))
+  }
 }
 
 fn run_scan(options: ScanOptions) -> u8 {
@@ -109,8 +122,7 @@ fn run_scan(options: ScanOptions) -> u8 {
   claim if succeeds {
     any scan(cluster, workload, _) returned tally {
       cluster.size == options.cores
-        and workload
-          == Workload { seed: options.seed, chains: options.chains, steps: options.steps }
+        and workload == options.workload()
         and report.suspect_lines.calls.size == tally.suspects.size
         and (result == 1) == (tally.suspects.size > 0)
         and (result == 0) == (tally.suspects.size == 0 and tally.splits is none)
@@ -119,8 +131,7 @@ fn run_scan(options: ScanOptions) -> u8 {
 
   (cluster, workload) = set_up(options)
   tally = scan(cluster, workload, cores.count())
-  Console.print(report.workload_line(cluster.size, workload))
-  Console.print(report.outcome_line(tally))
+  print_summary(cluster.size, workload, tally.chains, report.outcome_line(tally))
 
   suspects = tally.suspects_in_order()
   diagnoses = parallel.map(suspects, suspect => diagnose(cluster, suspect.first))
@@ -147,8 +158,7 @@ fn run_audit(options: ScanOptions) -> u8 {
   claim if succeeds {
     any audit(cluster, workload, _) returned found {
       cluster.size == options.cores
-        and workload
-          == Workload { seed: options.seed, chains: options.chains, steps: options.steps }
+        and workload == options.workload()
         and report.audit_suspect_lines.calls.size == found.survey.suspects.size
         and (result == 1) == (found.survey.suspects.size > 0)
         and (result == 0) == (found.survey.suspects.size == 0 and found.survey.splits.count == 0)
@@ -157,8 +167,7 @@ fn run_audit(options: ScanOptions) -> u8 {
 
   (cluster, workload) = set_up(options)
   Audit { findings, survey } = audit(cluster, workload, cores.count())
-  Console.print(report.workload_line(cluster.size, workload))
-  Console.print(report.audit_outcome_line(survey))
+  print_summary(cluster.size, workload, survey.chains, report.audit_outcome_line(survey))
   for at, core in survey.suspects.keys().sorted() {
     invariant report.audit_suspect_lines.calls.size == at
 

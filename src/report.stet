@@ -56,6 +56,10 @@ fn signature_line(suspects: Size, signature: u64) -> Text {
     + "The cores that won the votes give signature {word(signature)}."
 }
 
+pub fn stopped_line(chains_left: Count) -> Text {
+  "Stopped early, with {chains_left.with_noun("chain", "chains")} not run."
+}
+
 pub fn suspect_lines(suspect: Suspect, diagnosis: Diagnosis?) -> List<Text> {
   blame = suspect.first
   var lines: List<Text> = [
