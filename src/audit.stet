@@ -9,8 +9,9 @@ import ./fault { CoreId }
 import ./finding { Finding, explain }
 import ./lockstep { Error }
 import ./scan { ThreadCount }
-import ./survey { KnownFaults, Survey, faults_for, survey }
+import ./survey { KnownFaults, Survey, faults_for, survey, suspects_have_erred }
 import ./tally { Workload }
+import ./voted { ends_audit }
 
 const max_faults_per_core = 8
 
@@ -31,9 +32,14 @@ spec fn are_faults_of(known: KnownFaults, findings: Findings) -> Bool {
   every core, own in findings { faults_for(known, core) == own.map(finding => finding.fault) }
 }
 
+// It covers the workload's chains, up to where the run should end.
+spec fn is_audit_of(found: Survey, cluster: Cluster, workload: Workload) -> Bool {
+  found.covers(cluster, workload, 0, found.chains)
+    and ends_audit(found.stretch, workload, workload.chains)
+}
+
 pub fn audit(cluster: Cluster, workload: Workload, threads: ThreadCount) -> Audit {
-  claim result.survey.covers(cluster, workload, 0, result.survey.chains)
-  claim workload.stops_early or result.survey.chains == workload.chains
+  claim is_audit_of(result.survey, cluster, workload)
   claim are_faults_of(result.survey.known, result.findings)
   claim all_blame_their_cores(result.findings, cluster)
 
@@ -65,12 +71,13 @@ fn find_faults(
 ) -> Survey {
   proved require all_blame_their_cores(findings, cluster)
   claim all_blame_their_cores(findings, cluster)
-  claim result.covers(cluster, workload, 0, result.chains) and are_faults_of(result.known, findings)
-  claim workload.stops_early or result.chains == workload.chains
+  claim is_audit_of(result, cluster, workload) and are_faults_of(result.known, findings)
 
   var latest = survey(cluster, workload, faults_in(findings), threads)
   ran = workload.cut_to(latest.chains)  // Only the first survey has to look for where to stop.
   loop {
+    invariant latest.covers(cluster, workload, 0, ran.chains)
+
     errors = errors_to_diagnose(latest)
     if errors.is_empty() { return latest }
 
@@ -103,4 +110,27 @@ fn faults_in(findings: Findings) -> KnownFaults {
   claim are_faults_of(result, findings)
 
   Map.of_pairs(findings.map((core, own) => (core, own.map(finding => finding.fault))))
+}
+
+// An audit that stops early finds a suspect just when the whole audit does, and its votes are those
+// of one that asks for the chains that it ran.
+pub proof fn stopping_an_audit_only_shortens_it(
+  cluster: Cluster,
+  workload: Workload,
+  stopped: Survey,
+  whole: Survey,
+  asked: Survey,
+) {
+  require not workload.stops_early, is_audit_of(whole, cluster, workload)
+  require is_audit_of(stopped, cluster, Workload { ..workload, stops_early: true })
+  require is_audit_of(asked, cluster, Workload { ..workload, chains: stopped.chains })
+
+  claim stopped.suspects.is_empty() == whole.suspects.is_empty()
+  claim stopped.signature == asked.signature and stopped.splits == asked.splits
+  claim every core: CoreId {
+    stopped.suspects.get(core)?.errors == asked.suspects.get(core)?.errors
+  }
+
+  suspects_have_erred(stopped)
+  suspects_have_erred(whole)
 }

@@ -5,7 +5,7 @@ import ./chain { Chain, Count }
 import ./cluster { Cluster }
 import ./fault { CoreId }
 import ./model { healthy_signature }
-import ./tally { Tally, Workload }
+import ./tally { Tally, Workload, suspects_have_lost }
 import ./vote { votes_for }
 
 pub type ThreadCount = Int where 1 <= it <= 256
@@ -13,12 +13,13 @@ pub type ThreadCount = Int where 1 <= it <= 256
 // `threads` only affects how the work is cut up. The tally is the same for any number.
 pub fn scan(cluster: Cluster, workload: Workload, threads: ThreadCount) -> Tally {
   claim result.covers(cluster, workload, 0, result.chains)
-  claim workload.stops_early or result.chains == workload.chains
+  claim result.stretch.ends_scan(workload, workload.chains)
 
   count = part_count(cluster.size, threads)
   var tally = Tally.of(cluster, workload, 0, 0)
   while tally.chains < workload.chains {
-    invariant tally.covers(cluster, workload, 0, tally.chains)
+    invariant tally.covers(cluster, workload, 0, tally.chains) and tally.chains <= workload.chains
+    invariant not workload.stops_early or tally.stretch.has_no_loser()
 
     first = tally.chains
     size = round_size(workload, first, threads)
@@ -29,6 +30,7 @@ pub fn scan(cluster: Cluster, workload: Workload, threads: ThreadCount) -> Tally
 
     for done, part in parts {
       invariant tally.covers(cluster, workload, 0, first + part_start(size, count, done))
+      invariant not workload.stops_early or tally.stretch.has_no_loser()
 
       tally.append(part)
       if tally.stops(workload) { return tally }
@@ -142,10 +144,33 @@ pub proof fn threads_change_nothing(
 ) {
   spec one = scan(cluster, workload, few)
   spec other = scan(cluster, workload, many)
+  claim one.chains == other.chains
   claim one.signature == other.signature and one.splits == other.splits
   claim every id: CoreId { one.suspects.get(id) == other.suspects.get(id) }
 
-  tally_is_unique(one, other)  // Both cover all of the workload.
+  tally_is_unique(one, other)  // Both end with the same chain.
+}
+
+// A scan that stops early finds a suspect just when the whole scan does, and its tally is that of
+// one that asks for the chains that it ran.
+pub proof fn stopping_a_scan_only_shortens_it(
+  cluster: Cluster,
+  workload: Workload,
+  few: ThreadCount,
+  many: ThreadCount,
+) {
+  require not workload.stops_early
+
+  spec stopped = scan(cluster, Workload { ..workload, stops_early: true }, few)
+  spec whole = scan(cluster, workload, many)
+  spec asked = scan(cluster, Workload { ..workload, chains: stopped.chains }, many)
+  claim stopped.suspects.is_empty() == whole.suspects.is_empty()
+  claim stopped.signature == asked.signature and stopped.splits == asked.splits
+  claim every id: CoreId { stopped.suspects.get(id) == asked.suspects.get(id) }
+
+  suspects_have_lost(stopped)
+  suspects_have_lost(whole)
+  tally_is_unique(stopped, asked)
 }
 
 // However many chains it covers, a tally has at most one suspect for each core, with four

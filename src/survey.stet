@@ -9,7 +9,8 @@ import ./scan { ThreadCount, part_start, round_size }
 import ./sightings { Sightings }
 import ./tally { Job, Stretch, Workload }
 import ./voted {
-  chain_errors, errors_in, next_chain_joins, split_ends_chain, splits_in, stretches_join, sum_in,
+  chain_errors, ends_audit, errors_come_from_chains, errors_in, has_no_error, next_chain_joins,
+  split_ends_chain, splits_in, stretches_join, sum_in,
 }
 
 // The faults that have been found so far in each core.
@@ -122,6 +123,13 @@ pub spec fn Survey.covers(
   identical(@stretch, Stretch { job: Job.of(cluster, workload), start, end })
 }
 
+pub proof fn suspects_have_erred(found: Survey) {
+  claim found.suspects.is_empty() == has_no_error(found.stretch)
+
+  errors_come_from_chains(found.stretch)
+  prove every core, _ in found.suspects { errors_in(found.stretch, core).size > 0 }
+}
+
 // Each part is kept to its round's end and may name nearly every core, so there are only a few.
 const part_count = 32
 
@@ -133,11 +141,13 @@ pub fn survey(
   threads: ThreadCount,
 ) -> Survey {
   claim result.covers(cluster, workload, 0, result.chains) and identical(result.known, known)
-  claim workload.stops_early or result.chains == workload.chains
+  claim ends_audit(result.stretch, workload, workload.chains)
 
   var total = Survey.of(cluster, workload, known, 0, 0)
   while total.chains < workload.chains {
     invariant total.covers(cluster, workload, 0, total.chains) and identical(total.known, known)
+    invariant total.chains <= workload.chains
+    invariant not workload.stops_early or has_no_error(total.stretch)
 
     first = total.chains
     size = round_size(workload, first, min(threads, part_count))
@@ -148,6 +158,7 @@ pub fn survey(
 
     for done, part in parts {
       invariant total.covers(cluster, workload, 0, first + part_start(size, part_count, done))
+      invariant not workload.stops_early or has_no_error(total.stretch)
 
       total.append(part)
       if total.stops(workload) { return total }
@@ -168,6 +179,7 @@ fn Survey.of(
   require start <= end
   claim result.covers(cluster, workload, start, start + result.chains)
     and identical(result.known, known)
+  claim ends_audit(result.stretch, workload, end)
 
   var part = Survey {
     stretch: proof_only(Stretch { job: Job.of(cluster, workload), start, end: start }),
@@ -176,6 +188,7 @@ fn Survey.of(
 
   for number in start..end {
     invariant part.covers(cluster, workload, start, number) and identical(part.known, known)
+    invariant not workload.stops_early or has_no_error(part.stretch)
 
     part.add_chain(cluster, workload.chain(number), known)
     if part.stops(workload) { break }
@@ -185,6 +198,9 @@ fn Survey.of(
 }
 
 fn Survey.stops(self, workload: Workload) -> Bool {
+  claim result == (workload.stops_early and not has_no_error(@stretch))
+
+  proof suspects_have_erred(self)
   workload.stops_early and not @suspects.is_empty()
 }
 

@@ -69,6 +69,22 @@ pub spec fn Job.loses(self, id: CoreId, number: Count) -> Bool {
   is_outvoted(@cluster, @chain(number), id)
 }
 
+pub spec fn Job.has_loser(self, number: Count) -> Bool {
+  any id: CoreId { @loses(id, number) }
+}
+
+pub spec fn Stretch.has_no_loser(self) -> Bool {
+  every number in @start..@end { not @job.has_loser(number) }
+}
+
+// It reaches the limit, unless the run stops early. It then ends with the first chain that any core
+// lost, if there is one before the limit.
+pub spec fn Stretch.ends_scan(self, workload: Workload, limit: Count) -> Bool {
+  if not workload.stops_early { return @end == limit }
+  (@end == limit or (@start < @end < limit and @job.has_loser(@end - 1)))
+    and every number in @start..@end - 1 { not @job.has_loser(number) }
+}
+
 pub spec fn Stretch.winning_sum(self) -> Int {
   Stretch { job, start, end } = self
   range_list(start, end).sum(number => job.winner(number)?.sum else 0)
@@ -101,6 +117,7 @@ pub spec fn Stretch.has_suspect(self, id: CoreId, reported: Suspect?) -> Bool {
 pub fn Tally.of(cluster: Cluster, workload: Workload, start: Count, end: Count) -> Tally {
   require start <= end
   claim result.covers(cluster, workload, start, start + result.chains)
+  claim result.stretch.ends_scan(workload, end)
 
   var tally = Tally {
     stretch: proof_only(Stretch { job: Job.of(cluster, workload), start, end: start }),
@@ -108,6 +125,7 @@ pub fn Tally.of(cluster: Cluster, workload: Workload, start: Count, end: Count) 
 
   for number in start..end {
     invariant tally.covers(cluster, workload, start, number)
+    invariant not workload.stops_early or tally.stretch.has_no_loser()
 
     tally.add_chain(cluster, workload.chain(number))
     if tally.stops(workload) { break }
@@ -117,6 +135,9 @@ pub fn Tally.of(cluster: Cluster, workload: Workload, start: Count, end: Count) 
 }
 
 pub fn Tally.stops(self, workload: Workload) -> Bool {
+  claim result == (workload.stops_early and not @stretch.has_no_loser())
+
+  proof suspects_have_lost(self)
   workload.stops_early and not @suspects.is_empty()
 }
 

@@ -6,7 +6,7 @@ import ./fault { CoreId }
 import ./lockstep { Error, Place }
 import ./model { State, answer_with }
 import ./signature { Signature, fold }
-import ./tally { Stretch }
+import ./tally { Job, Stretch, Workload }
 import ./vote { winner_of }
 
 // The cores' state after the chain's first steps, or none if one of those had no winner.
@@ -67,6 +67,25 @@ pub spec fn errors_in(stretch: Stretch, core: CoreId) -> [Error] {
     .flat_map(number => chain_errors(job.cluster, job.chain(number), job.steps, core))
 }
 
+spec fn has_error(job: Job, number: Count) -> Bool {
+  any core: CoreId {
+    chain_errors(job.cluster, job.chain(number), job.steps, core).size > 0
+  }
+}
+
+pub spec fn has_no_error(stretch: Stretch) -> Bool {
+  every number in stretch.start..stretch.end { not has_error(stretch.job, number) }
+}
+
+// It reaches the limit, unless the run stops early. It then ends with the first chain that has an
+// error, if there is one before the limit.
+pub spec fn ends_audit(stretch: Stretch, workload: Workload, limit: Count) -> Bool {
+  Stretch { job, start, end } = stretch
+  if not workload.stops_early { return end == limit }
+  (end == limit or (start < end < limit and has_error(job, end - 1)))
+    and every number in start..end - 1 { not has_error(job, number) }
+}
+
 pub spec fn splits_in(stretch: Stretch) -> [Place] {
   Stretch { job, start, end } = stretch
   range_list(start, end).flat_map(number => chain_splits(job.cluster, job.chain(number), job.steps))
@@ -121,4 +140,17 @@ pub proof fn next_chain_joins(earlier: Stretch) {
   }
 
   stretches_join(earlier, Stretch { job: earlier.job, start: earlier.end, end: earlier.end + 1 })
+}
+
+pub proof fn errors_come_from_chains(stretch: Stretch) {
+  require stretch.start <= stretch.end
+  decreases stretch.end
+
+  claim has_no_error(stretch) == every core: CoreId { errors_in(stretch, core).is_empty() }
+
+  if stretch.start < stretch.end {
+    earlier = Stretch { ..stretch, end: stretch.end - 1 }
+    errors_come_from_chains(earlier)
+    next_chain_joins(earlier)
+  }
 }

@@ -138,3 +138,12 @@ proof fn chain_adds_up(
     suspects_add_up(earlier.stretch, next, id, one, other, suspects.get(id))
   }
 }
+
+pub proof fn suspects_have_lost(tally: Tally) {
+  claim tally.suspects.is_empty() == tally.stretch.has_no_loser()
+
+  prove every id, suspect in tally.suspects {
+    tally.stretch.job.loses(id, suspect.first.chain.number)
+      and tally.stretch.job.has_loser(suspect.first.chain.number)
+  }
+}
