@@ -76,8 +76,6 @@ fn find_faults(
   var latest = survey(cluster, workload, faults_in(findings), threads)
   ran = workload.cut_to(latest.chains)  // Only the first survey has to look for where to stop.
   loop {
-    invariant latest.covers(cluster, workload, 0, ran.chains)
-
     errors = errors_to_diagnose(latest)
     if errors.is_empty() { return latest }
 

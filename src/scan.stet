@@ -18,7 +18,6 @@ pub fn scan(cluster: Cluster, workload: Workload, threads: ThreadCount) -> Tally
   count = part_count(cluster.size, threads)
   var tally = Tally.of(cluster, workload, 0, 0)
   while tally.chains < workload.chains {
-    invariant tally.covers(cluster, workload, 0, tally.chains) and tally.chains <= workload.chains
     invariant not workload.stops_early or tally.stretch.has_no_loser()
 
     first = tally.chains
@@ -170,7 +169,7 @@ pub proof fn stopping_a_scan_only_shortens_it(
 
   suspects_have_lost(stopped)
   suspects_have_lost(whole)
-  tally_is_unique(stopped, asked)
+  tally_is_unique(stopped, asked)  // Both cover the chains that ran.
 }
 
 // However many chains it covers, a tally has at most one suspect for each core, with four

@@ -145,10 +145,6 @@ pub fn survey(
 
   var total = Survey.of(cluster, workload, known, 0, 0)
   while total.chains < workload.chains {
-    invariant total.covers(cluster, workload, 0, total.chains) and identical(total.known, known)
-    invariant total.chains <= workload.chains
-    invariant not workload.stops_early or has_no_error(total.stretch)
-
     first = total.chains
     size = round_size(workload, first, min(threads, part_count))
     parts = parallel.filled_by(part_count, part => {

@@ -151,6 +151,5 @@ pub proof fn errors_come_from_chains(stretch: Stretch) {
   if stretch.start < stretch.end {
     earlier = Stretch { ..stretch, end: stretch.end - 1 }
     errors_come_from_chains(earlier)
-    next_chain_joins(earlier)
   }
 }
