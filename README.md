@@ -63,6 +63,19 @@ errors, and lists up to eight of its faults:
 faults don't explain all of a core's errors, an `unexplained` line counts the rest. NOTES.md has the
 exact rules.
 
+**To catch a rare fault, add `--stop`** to a scan or an audit. The run then ends with the first chain
+in which a core is outvoted, and `--chains` is only the most that it runs:
+
+    $ tmp/corefinder scan --stop --chains 1000000000000 \
+        -f core=5,op=mul,a0-3=1,a8-11=0,a16-19=1,b0-3=0,b8-11=1,b16-19=0,flip=12
+    8 cores each ran 6 chains of 100,000 operations, from seed 1.
+    Found 1 suspect. The cores that won the votes give signature c7e01132e775a94b.
+    Stopped early, with 999,999,999,994 chains not run.
+    ...
+
+Apart from the third line, which is left out if no chains remain, that's the report and the exit code
+that `--chains 6` gives. A vote with no winner doesn't stop a run.
+
 In either command, the largest group of cores that agree wins a vote, if there's no tie. It needn't
 be a majority, so cores that share a fault can get healthy ones blamed.
 
@@ -104,6 +117,11 @@ It keeps no list of errors, so it goes through the chains again when it finds a 
 ten times in all. Every core votes on each short test, so diagnosing takes time in proportion to the
 faults times the cores: about three seconds for each fault among a million cores.
 
+With `--stop`, the threads take the chains in rounds, and the last round is finished. That wastes at
+most an eighth more chains, and one for each thread, however high `--chains` is. A round waits for
+its slowest chain, which shows in an audit of a few long chains that ties cut short: those took up to
+twice as long as without `--stop`.
+
 ## What's proved
 The claims compare the code with src/model.stet, a plain account of what a core with given faults
 does on a chain, and src/voted.stet, which does the same for cores that vote on every step.
@@ -137,6 +155,15 @@ does on a chain, and src/voted.stet, which does the same for cores that vote on 
   and the number of votes that the audit gives.
 - Each suspect in the report is one of the audit's, and comes with its own counts and faults. The
   exit code follows the same rule as a scan's.
+
+**Stopping early**
+- With `--stop`, a scan or an audit ends with the first chain in which a core is outvoted, or else at
+  `--chains`, for any number of threads. Without it, every chain is run. What's said above holds for
+  the chains that ran.
+- It finds a suspect just when the same run without `--stop` does.
+- Its suspects, their counts, the chains with no winner and the signature are those of a run that asks
+  for the chains that it ran. So are a scan's witnesses and the chains that it diagnoses. That an
+  audit lists the same faults is only tested.
 
 **A scan's diagnosis**
 - It never loops forever. On the test that it ends with, the suspect gives one answer, and at least
@@ -175,8 +202,10 @@ rely on Stet's parallel loops giving a plain loop's results.
   and signatures in place.
 - Reading the command line and its faults, making up faults for `--plant`, and the report's words.
 - `list` and `replay`, though they use the proved core, and `replay` the proved vote.
-- That real threads and vectors give the same report, with blames, ties, both or neither. An audit
-  cuts up its work in the same way for any number of threads.
+- That real threads and vectors give the same report, with blames, ties, both or neither, and with
+  or without `--stop`.
+- The numbers of chains that a report gives as run and not run, and that `--stop`'s rounds are few
+  and small. Its speed was measured by hand.
 - That an audit lists the faults that taking a suspect's errors one by one gives, with at most eight,
   and without those that were only others striking together. It's compared with a plain model.
 - That one wrong bit at any step changes the chain's signature, even when later steps read it.
