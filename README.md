@@ -119,20 +119,25 @@ faults times the cores: about three seconds for each fault among a million cores
 
 With `--stop`, the threads take the chains in rounds, and the last round is finished. That wastes at
 most an eighth more chains, and one for each thread, however high `--chains` is. A round waits for
-its slowest chain, which shows in an audit of a few long chains that ties cut short: those took up to
-twice as long as without `--stop`.
+its slowest chain, which shows in an audit of a few long chains that ties cut short. One that finds
+nothing took up to twice as long as without `--stop`. One that stops on a chain that ties early can
+wait for the whole of another, which is minutes with billions of steps. `--threads 1` avoids that.
 
 ## What's proved
 The claims compare the code with src/model.stet, a plain account of what a core with given faults
 does on a chain, and src/voted.stet, which does the same for cores that vote on every step.
 
+They cover what a run works out. Reading the command line and printing the report are only tested.
+They don't rule out a panic or running out of memory, and they rely on Stet's parallel loops giving a
+plain loop's results.
+
 **The cores**
-- Each core has just the faults that name it. The vector code gives it the signature that it gives
-  when it runs alone, and so does resuming from a checkpoint.
+- Each core has just the faults that name it. It gives the same signature whether it runs alone, in
+  vector code or from a checkpoint.
 
 **A whole scan**
-- The suspects are just the cores that lost a vote. On the chain that's named for each, its
-  witnesses, who are at least two other cores, have one signature and it has another.
+- The suspects are just the cores that lost a vote. Each has at least two witnesses: other cores that
+  agree against it on the first chain that it lost.
 - The first chain that each suspect lost, the number that it lost, the chains with no winner and the
   scan's signature are all exact, and the same for any number of threads.
 - If more than half of three or more cores give the right signature for a chain, none of them is
@@ -149,38 +154,41 @@ does on a chain, and src/voted.stet, which does the same for cores that vote on 
 - While more than half of three or more cores give each step's right result, the suspects are just
   the cores that gave a wrong one, every wrong result is counted, and the signature is the healthy
   one.
-- For the faults that are listed, `struck`, `first error` and `unexplained` are exact. Which faults
-  are listed is only tested.
+- Each fault that's found fits the error that was diagnosed, so its trigger is true of that error.
+  **That the listed faults are the planted ones is only tested**, and isn't always so: two that flip
+  the same bit and first strike together can be listed as one, with too broad a trigger.
+- For the faults that are listed, `struck`, `first error` and `unexplained` are exact.
 - When every core runs a listed short test, as in `replay`, its suspect is outvoted, with the results
   and the number of votes that the audit gives.
 - Each suspect in the report is one of the audit's, and comes with its own counts and faults. The
   exit code follows the same rule as a scan's.
 
 **Stopping early**
-- With `--stop`, a scan or an audit ends with the first chain in which a core is outvoted, or else at
-  `--chains`, for any number of threads. Without it, every chain is run. What's said above holds for
-  the chains that ran.
+- With `--stop`, a run's results cover the chains up to and including the first in which a core is
+  outvoted, on any number of threads. If there's no such chain, or no `--stop`, they cover all of
+  `--chains`. What's said above holds for those chains. How soon the run ends isn't proved.
 - It finds a suspect just when the same run without `--stop` does.
-- Its suspects, their counts, the chains with no winner and the signature are those of a run that asks
-  for the chains that it ran. So are a scan's witnesses and the chains that it diagnoses. That an
+- It has the same suspects, `outvoted` counts, chains with no winner and signature as a run that asks
+  for just those chains. A scan also has the same witnesses, and diagnoses the same chains. That an
   audit lists the same faults is only tested.
 
 **A scan's diagnosis**
-- It never loops forever. On the test that it ends with, the suspect gives one answer, and at least
-  two witnesses give another. Only the witnesses are asked, so **a fault that several of them share
-  can mislead it**. `audit` asks every core.
-- Every suspect gets a test, and its first error is the first step whose result differs from the
-  first witness's. The test has just that step's wrong bits. That's provided that no two of the cores
-  involved have the same running signature after different results.
+- It never loops forever. On its short test, the suspect gives one answer, and at least two witnesses
+  give another. Only the witnesses are asked, so **a fault that several of them share can mislead
+  it**. `audit` asks every core.
+- Every suspect gets a test. Its first error is the first step whose result differs from the first
+  witness's, and the test has just that step's wrong bits. These hold unless two of those cores reach
+  the same running signature by different results, as crafted faults can make them do.
 - The test keeps the operand bits and the previous op that the first error needed. Nothing else can
   go: dropping any other earlier operation, or clearing any other bit, loses those wrong bits.
 - The triggering bits are just those whose flip alone, in the first error or in the test, puts a
   wrong bit right, apart from any that aren't true of the first error.
 - If the suspect has one fault and its witnesses have none, the operation, triggering bits and wrong
-  bits are exactly that fault's. Finding its `after` is only tested.
+  bits are exactly that fault's. Finding its `after` is only tested. If there are more faults, it's
+  only tested that the operation that's named is the first error's.
 
-An audit shrinks its tests and finds their triggers with the same proved code. Each fault that it
-finds fits the error that was diagnosed, so its trigger is true of that error.
+An audit shrinks its tests and finds their triggers with the same proved code. That it reports them
+unchanged is only tested.
 
 **Signatures**
 - A core that gets every result right has the healthy signature.
@@ -190,11 +198,8 @@ finds fits the error that was diagnosed, so its trigger is true of that error.
   other**, and the scan then misses them. `audit` doesn't.
 
 **Memory**
-- A scan's step allocates nothing, alone or in vector code. A tally keeps at most one entry for each
-  core, with at most four witnesses.
-
-The proofs are about calls that return, and don't rule out a panic or running out of memory. They
-rely on Stet's parallel loops giving a plain loop's results.
+- A scan's step allocates nothing, and its results have at most one entry for each core, with at most
+  four witnesses. The ceiling on a whole run's memory is only tested.
 
 ## What's only tested
 - What the model shares with the code: each op's right answer, how a fault's `after` and `flip` act,
