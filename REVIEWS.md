@@ -61,3 +61,49 @@ The owner settled these three in the audit's ticket. Each still gives a wrong an
   short test that it gets right.
 - **Crafted errors cancel out in a scan.** With `canceling_pair` from src/helpers.tests,
   `scan --seed 11 --chains 1 --steps 2` says that all agree. `audit` names the core.
+
+## 2027-01-09, at ea960b1
+No new bug. The code hasn't changed since the review above, so its bug and its questions still stand.
+That review compared reports with the rules. This one compared them with the planted faults, with
+the other commands, and with the program as it was before `--stop`.
+
+### What was tried
+- 1,500 random scans and audits against a build of 972c3a2, with up to 1,025 cores, 1,500 chains, 30
+  faults and 256 threads (by `STET_CORES`). The reports and exit codes were the same, and with
+  `--stop` they were the old build's for the chains that ran. Eight timed commands were no slower.
+- 385 faults from `--plant`, on the default workload. Each was found with just its operation, `after`,
+  trigger and wrong bit. Giving the `Planted` lines back as `--fault` gave the same report.
+- `replay` of some 14,000 printed short tests. Every one from an audit blamed its suspect. Some from
+  scans didn't, which is 2 below.
+- `list`'s signatures against `scan`'s and `audit`'s on 100 seeds, and a scan and an audit without
+  AVX-512 (under valgrind). They all matched.
+- Some 65 more odd faults, operands and options, with text that isn't ASCII or UTF-8 among them.
+- 20,000 faults in one core, a million faulty cores, a 128-bit trigger and a `replay` of 100,000
+  operations. The longest took 13 s.
+- SIGINT, SIGTERM and SIGHUP, which end a run at once, and a reader of `list` that stalls, which
+  costs no memory.
+
+### For the owner to decide
+These follow the written rules, but could hurt a user.
+1. **An audit can blame healthy cores where a scan is right.** README.md sends users to `audit` when
+   several cores are faulty. But faults that flip the same bit only have to strike one step together
+   to win its vote, even if their triggers differ:
+
+       f="-f core=0,op=mul,a1=0,a6=0,flip=3 -f core=2,op=mul,b3=1,flip=3 -f core=4,op=mul,b7=0,flip=3"
+       scan --cores 5 $f    # cores 0, 2 and 4, each with its own fault, and the healthy signature
+       audit --cores 5 $f   # all five cores, and a wrong signature
+
+   Should an audit warn when most of the cores are suspects, so that no winner can be trusted?
+2. **A scan's short test may not blame its suspect in `replay`, even with healthy witnesses.** The
+   other suspects don't vote while it's shrunk. In the scan above, core 2's test is `mul:0x0:0x8`, and
+   `replay` of it blames just the healthy cores, 1 and 3. With two faulty cores of four, on the same
+   operation and with short triggers, 243 of 1,566 tests gave a tie. In these runs, it only happened
+   when at least half of the cores were faulty. README.md only warns of a fault that the witnesses
+   share. Should a scan say when its test won't repeat in `replay`?
+3. **Four faults can use up an audit's eight places.** Give core 5 four faults in `mul`: `a0=1,flip=0`,
+   `a1=1,flip=8`, `a2=1,flip=16` and `a3=1,flip=24`. The default audit lists six faults, of which four
+   are pairs that struck together. It never lists the real faults in bits 0 and 24, though it does
+   print `unexplained`. With `--chains 2 --steps 5000`, 79 of seeds 1 to 100 list such combinations,
+   and none does with three of the faults. Should a fault that's left out give its place back?
+4. **An audit is slower when the faulty core is core 0.** `audit --cores 1000 -f core=0,op=add,flip=0`
+   takes 11 to 17 s, and 3 to 5 s with `core=5`. With 8 cores it hardly shows.
