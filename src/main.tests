@@ -1,4 +1,5 @@
 // These tests run the real main on a simulated machine.
+import sim
 import server/scenarios { CommandResult, run_command, start_command }
 import ./helpers { canceling_pair }
 
@@ -993,6 +994,30 @@ test "exactly half of the cores are enough for a warning" with scenarios {
           its result   0x8000000000000000, against the witnesses' 0x0
 
         """,
+    }
+  })
+}
+
+// Each core gets every add wrong in one of three ways, or is healthy, which is way 0.
+test "a healthy core is only blamed with no warning if most cores share a wrong answer"
+    with scenarios {
+  with_tool(() => {
+    for _ in 0..40 {
+      ways = List.filled_by(2 + Sim.below(9), _ => sim.one_of([0, 0, 1, 1, 1, 2, 3]))
+      var command = "{sim.one_of(["scan", "audit"])} --cores {ways.size} --chains 2 --steps 20"
+      if Sim.below(2) == 0 { command.add(" --stop") }
+      for core, way in ways {
+        if way > 0 { command.add(" -f core={core},op=add,flip={way}") }
+      }
+
+      lines = run_command(command).stdout.lines()
+      suspects = lines.filter_map(line => line.strip_prefix("Suspect: core ")?.to_int())
+      has_warning = lines.any(line => line.starts_with("Warning: "))
+      if suspects.any(core => ways[core] == 0) and not has_warning {
+        expect [1, 2, 3].any(wrong => 2 * ways.count(way => way == wrong) > ways.size)
+      }
+
+      expect has_warning == (2 * suspects.size >= ways.size)
     }
   })
 }
