@@ -22,6 +22,8 @@ None.
 11. A run with `--stop` finds a suspect just when the same run without it does.
 12. Apart from its `Stopped early` line, a run with `--stop` gives the report and the exit code of a
     run without it that asks for the number of chains that it ran.
+13. A healthy core is blamed without the warning only if more than half of the cores gave the same
+    wrong answer.
 
 ## Other rules
 - Chains, steps, cores and bits are numbered from 0. There are from 2 to 2^32 cores, and two can

@@ -77,7 +77,15 @@ Apart from the third line, which is left out if no chains remain, that's the rep
 that `--chains 6` gives. A vote with no winner doesn't stop a run.
 
 In either command, the largest group of cores that agree wins a vote, if there's no tie. It needn't
-be a majority, so cores that share a fault can get healthy ones blamed.
+be a majority, so cores that share a wrong answer can get healthy ones blamed. When at least half of
+the cores are suspects, the opening lines end with a warning:
+
+    Warning: 5 of 5 cores are suspects, so a wrong answer may have won a vote.
+
+Some suspects may then be healthy, and the signature may be wrong. With so many faulty cores, a
+scan's short test may not blame its suspect in `replay` either, since the other suspects didn't vote
+on it. **The warning has a limit:** if more than half of the cores give the same wrong answer, the
+healthy ones can be blamed without it, since no vote can tell that from a few faulty cores.
 
 `tmp/corefinder scan --plant 2 --seed 7` makes up two faults and looks for them, and
 `tmp/corefinder list --chain 3 --steps 10` prints a chain's operations with their right results.

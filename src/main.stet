@@ -16,6 +16,7 @@ import ./report
 import ./scan { scan }
 import ./tally { Workload }
 import ./vote { vote }
+import ./warning { needs_warning }
 
 // Finds a simulated core that quietly miscalculates.
 // A FAULT is like core=5,op=mul,a3=1,b8-15=0,flip=12, and may have after=OP too.
@@ -101,11 +102,21 @@ fn set_up(options: ScanOptions) -> (Cluster, Workload) {
   (cluster, Workload { seed, chains, steps, stops_early: stop })
 }
 
-fn print_summary(core_count: Size, workload: Workload, chains_run: Count, outcome: Str) {
+fn print_summary(
+  core_count: Size,
+  workload: Workload,
+  chains_run: Count,
+  suspects: Size,
+  outcome: Str,
+) {
   Console.print(report.workload_line(core_count, workload.cut_to(chains_run)))
   Console.print(outcome)
   if chains_run < workload.chains {
     Console.print(report.stopped_line(workload.chains - chains_run))
+  }
+
+  if needs_warning(suspects, core_count) {
+    Console.print(report.warning_line(suspects, core_count))
   }
 }
 
@@ -131,7 +142,8 @@ fn run_scan(options: ScanOptions) -> u8 {
 
   (cluster, workload) = set_up(options)
   tally = scan(cluster, workload, cores.count())
-  print_summary(cluster.size, workload, tally.chains, report.outcome_line(tally))
+  outcome = report.outcome_line(tally)
+  print_summary(cluster.size, workload, tally.chains, tally.suspects.size, outcome)
 
   suspects = tally.suspects_in_order()
   diagnoses = parallel.map(suspects, suspect => diagnose(cluster, suspect.first))
@@ -167,7 +179,8 @@ fn run_audit(options: ScanOptions) -> u8 {
 
   (cluster, workload) = set_up(options)
   Audit { findings, survey } = audit(cluster, workload, cores.count())
-  print_summary(cluster.size, workload, survey.chains, report.audit_outcome_line(survey))
+  outcome = report.audit_outcome_line(survey)
+  print_summary(cluster.size, workload, survey.chains, survey.suspects.size, outcome)
   for at, core in survey.suspects.keys().sorted() {
     invariant report.audit_suspect_lines.calls.size == at
 

@@ -60,6 +60,11 @@ pub fn stopped_line(chains_left: Count) -> Text {
   "Stopped early, with {chains_left.with_noun("chain", "chains")} not run."
 }
 
+pub fn warning_line(suspects: Size, core_count: Size) -> Text {
+  "Warning: {suspects.with_commas()} of {core_count.with_commas()} cores are suspects, "
+    + "so a wrong answer may have won a vote."
+}
+
 pub fn suspect_lines(suspect: Suspect, diagnosis: Diagnosis?) -> List<Text> {
   blame = suspect.first
   var lines: List<Text> = [
