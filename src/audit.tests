@@ -1,9 +1,10 @@
 import sim
 import ./chain { Chain }
+import ./core { Core, Run }
 import ./fault { Fault }
 import ./helpers { cluster_with }
 import ./lockstep { Place }
-import ./ops { Op }
+import ./ops { Op, Operation }
 import ./sightings { Sightings }
 import ./signature { Signature, fold }
 import ./trigger { Operand, Trigger }
@@ -27,6 +28,51 @@ test "two faults that first strike together are listed apart, once each has stru
 test "until then, they're listed as one" {
   found = audit(cluster_with(3, overlapping_pair), Workload { seed: 1, chains: 1, steps: 10 }, 1)
   expect listed_faults(found, 1) == ["core=1,op=add,a0=1,b0=1,flip=8-9"]
+}
+
+// Those of the faults that ever strike alone, in the order that they first do.
+fn lone_strikers(faults: [Fault], workload: Workload) -> List<Fault> {
+  var strikers = List<Fault>()
+  for number in 0..workload.chains {
+    var run = Run(Core.healthy(), workload.chain(number)), previous: Op? = none
+    for _ in 0..workload.steps {
+      Operation { op, a, b } = run.step().0
+      struck = faults.filter(fault => fault.op == op and fault.damage(previous, a, b) != 0)
+      if struck is [fault] { strikers.push_unique(fault) }
+      previous = op
+    }
+  }
+
+  strikers
+}
+
+// Each flips some of its own five bits. The triggers are short, so they mostly strike together.
+fn faults_with_own_bits(core: CoreId, count: Size) -> List<Fault> {
+  List.filled_by(count, at => {
+    var trigger = Trigger {}
+    for _ in 0..1 + Sim.below(3) {
+      trigger.add(sim.one_of(Operand.all), u64(1) << Sim.below(64), Sim.below(2) == 0)
+    }
+
+    op: Op = if Sim.below(8) == 0 { :bit_xor } else { :add }
+    after: Op? = if Sim.below(8) == 0 { sim.one_of(Op.all) } else { none }
+    Fault { core, op, trigger, flips: u64(1 + Sim.below(31)) << (5 * at), after }
+  })
+}
+
+test "the first eight faults to strike alone are the ones listed, if they flip different bits" (
+  seed: u64,
+) {
+  workload = Workload { seed, chains: 1 + Sim.below(70), steps: 80 }
+  size = 3 + Sim.below(7)
+  core = Sim.below(size)
+  planted = lone_strikers(faults_with_own_bits(core, 1 + Sim.below(12)), workload)
+  if planted.is_empty() { return }
+
+  found = audit(Cluster(size, planted), workload, 1)
+  expect found.findings[core].map(finding => finding.fault)
+    == lone_strikers(planted, workload).first_items(8)
+  expect (found.survey.suspects[core].unexplained.count == 0) == (planted.size <= 8)
 }
 
 // The rest of this file is a plain model, from the rules in NOTES.md. It runs each core by itself,
