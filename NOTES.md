@@ -24,6 +24,9 @@ None.
     run without it that asks for the number of chains that it ran.
 13. A healthy core is blamed without the warning only if more than half of the cores gave the same
     wrong answer.
+14. If a core has up to eight faults that flip different bits, each strikes alone at least once, and
+    the other cores, two or more, are healthy, an audit lists just those faults, with nothing
+    unexplained.
 
 ## Other rules
 - Chains, steps, cores and bits are numbered from 0. There are from 2 to 2^32 cores, and two can
@@ -59,9 +62,14 @@ None.
   between them.
 - An audit takes a suspect's errors in order of chain and step. One that its faults so far don't
   explain is diagnosed, with every other core as a witness, and adds a fault, until it has eight.
-- At the end, an audit leaves out each fault whose diagnosed error is explained by others that each
-  have fewer wrong bits. A fault that's left out still counts toward the eight, and as one of those
-  others.
+- An audit leaves out each fault whose diagnosed error is explained by others that each have fewer
+  wrong bits. One that's left out takes no place. It still counts as one of those others, and errors
+  that it explains aren't diagnosed, so with faults that share a bit they can end up `unexplained`.
+- If errors are still unexplained after eight faults, an audit goes on in rounds. Each diagnoses the
+  *narrowest* of them: for each op and bit, the first with the fewest wrong bits that has that bit
+  wrong. It ends, before or after a round, when none is left or eight faults are *settled*: they
+  aren't left out, and none of that round's errors has their op and only some of their wrong bits.
+- An audit lists the first eight faults that it doesn't leave out, in order of their diagnosed errors.
 - With `--stop`, a run ends with the lowest-numbered chain in which a core was outvoted, on any number
   of threads. Later chains that other threads had reached count as not run. A vote with no winner
   doesn't stop a run, but an error that an audit met earlier in the same chain does.

@@ -60,8 +60,9 @@ errors, and lists up to eight of its faults:
       its result   0xf000000000000008, against 0xf000000000000000 from 7 cores
 
 `struck` counts the errors that a fault fits, so one error can count for two faults. If the listed
-faults don't explain all of a core's errors, an `unexplained` line counts the rest. NOTES.md has the
-exact rules.
+faults don't explain all of a core's errors, an `unexplained` line counts the rest. Faults that flip
+different bits are listed apart once each has struck alone, however often they strike together.
+NOTES.md has the exact rules.
 
 **To catch a rare fault, add `--stop`** to a scan or an audit. The run then ends with the first chain
 in which a core is outvoted, and `--chains` is only the most that it runs:
@@ -120,10 +121,12 @@ threads. Each bit in a trigger makes it about half as likely, so one of more tha
 need more `--chains`. Memory has a ceiling that depends on the cores, their faults and the threads,
 and not on the number of chains or their length.
 
-The default audit takes one to three seconds with a few faults, and six if every step has an error.
-It keeps no list of errors, so it goes through the chains again when it finds a fault late, up to
-ten times in all. Every core votes on each short test, so diagnosing takes time in proportion to the
-faults times the cores: about three seconds for each fault among a million cores.
+The default audit takes one to three seconds with a few faults, even eight in one operation. It takes
+six if every step has an error, and eleven with eight faults in every operation. It keeps no list of
+errors, so it goes through the chains again when it finds a fault late, or one that was only others
+striking together, up to 18 times in all. Every core votes on each short test, so diagnosing takes
+time in proportion to the faults times the cores: about three seconds for each fault among a million
+cores. That includes faults that it diagnoses and doesn't list.
 
 With `--stop`, the threads take the chains in rounds, and the last round is finished. That wastes at
 most an eighth more chains, and one for each thread, however high `--chains` is. A round waits for
@@ -219,8 +222,10 @@ unchanged is only tested.
   or without `--stop`.
 - The numbers of chains that a report gives as run and not run, and that `--stop`'s rounds are few
   and small. Its speed was measured by hand.
-- That an audit lists the faults that taking a suspect's errors one by one gives, with at most eight,
-  and without those that were only others striking together. It's compared with a plain model.
+- That an audit lists the faults that NOTES.md's rules give, without those that were only others
+  striking together. It's compared with a plain model.
+- That it lists just the planted faults, if they flip different bits and each strikes alone, or the
+  first eight to do so if there are more.
 - That one wrong bit at any step changes the chain's signature, even when later steps read it.
 - That ordinary errors don't hide each other, on ten million short chains for each op.
 - That a diagnosis describes the faults that made the first error, when the suspect has several, or

@@ -3,19 +3,22 @@
 // There can be far too many errors to keep. So it surveys the chains with the faults that it knows,
 // diagnoses each core's first error that they don't explain, and surveys them again. A new fault
 // never takes an explanation away, so that finds the same faults as taking the errors one by one.
+//
+// A core's first eight may only be other faults striking together, and eight faults have 247 such
+// combinations. So from then on it diagnoses the errors with the fewest wrong bits, many at a time.
 import parallel
 import ./cluster { Cluster }
 import ./fault { CoreId }
 import ./finding { Finding, explain }
 import ./lockstep { Error }
 import ./scan { ThreadCount }
-import ./survey { KnownFaults, Survey, faults_for, survey, suspects_have_erred }
+import ./survey { KnownFaults, Record, Survey, faults_for, survey, suspects_have_erred }
 import ./tally { Workload }
 import ./voted { ends_audit }
 
 const max_faults_per_core = 8
 
-// Each suspect's, in the order found.
+// Each suspect's faults.
 pub type Findings = Map<CoreId, List<Finding>>
 
 // The survey is the one that was made with these findings' faults.
@@ -52,13 +55,21 @@ pub fn audit(cluster: Cluster, workload: Workload, threads: ThreadCount) -> Audi
   }
 
   last_survey = find_faults(edit findings, cluster, workload, threads)
+  ran = workload.cut_to(last_survey.chains)
+
+  // A core's very narrowest error settles a place for good, so there are at most eight rounds.
+  var open_cores = findings.keys()
+  fill_places(edit findings, edit open_cores, cluster, last_survey)
+  while not open_cores.is_empty() {
+    latest = survey(cluster, ran, faults_in(findings), threads)
+    fill_places(edit findings, edit open_cores, cluster, latest)
+  }
 
   var listed = Findings()
-  for core, own in findings { listed[core] = without_combinations(own) }
+  for core, own in findings { listed[core] = faults_to_list(own) }
   if listed == findings { return Audit { findings, survey: last_survey } }
 
   // A fault that's left out may have been the only one to explain some errors.
-  ran = workload.cut_to(last_survey.chains)
   Audit { findings: listed, survey: survey(cluster, ran, faults_in(listed), threads) }
 }
 
@@ -79,11 +90,17 @@ fn find_faults(
     errors = errors_to_diagnose(latest)
     if errors.is_empty() { return latest }
 
-    for finding in parallel.map(errors, error => Finding(cluster, error)) {
-      findings.get_or_insert(finding.diagnosed.core, []).push(finding)
-    }
-
+    add_findings(edit findings, cluster, errors)
     latest = survey(cluster, ran, faults_in(findings), threads)
+  }
+}
+
+fn add_findings(edit findings: Findings, cluster: Cluster, errors: [Error]) {
+  proved require all_blame_their_cores(findings, cluster)
+  claim all_blame_their_cores(findings, cluster)
+
+  for finding in parallel.map(errors, error => Finding(cluster, error)) {
+    findings.get_or_insert(finding.diagnosed.core, []).push(finding)
   }
 }
 
@@ -91,6 +108,42 @@ fn errors_to_diagnose(latest: Survey) -> List<Error> {
   latest.suspects.filter_map((_, record) => {
     if record.strikes.size < max_faults_per_core { record.unexplained.first } else { none }
   })
+}
+
+// Diagnoses the narrowest errors of the cores that have an open place, and keeps the cores that may
+// still have one.
+fn fill_places(
+  edit findings: Findings,
+  edit cores: List<CoreId>,
+  cluster: Cluster,
+  latest: Survey,
+) {
+  proved require all_blame_their_cores(findings, cluster)
+  claim all_blame_their_cores(findings, cluster)
+
+  cores.retain(core => has_open_place(findings[core], latest.suspects[core]))
+  errors = cores.flat_map(core => latest.suspects[core].narrowest_unexplained.errors())
+  add_findings(edit findings, cluster, errors)
+  cores.retain(core => has_open_place(findings[core], latest.suspects[core]))
+}
+
+// A fault doesn't settle a place while it may yet turn out to be others striking together.
+fn has_open_place(findings: [Finding], record: Record) -> Bool {
+  if record.unexplained.count == 0 { return false }
+
+  settled = without_combinations(findings)
+    .count(finding => not record.narrowest_unexplained.has_part_of(finding.diagnosed))
+  settled < max_faults_per_core
+}
+
+fn faults_to_list(findings: [Finding]) -> List<Finding> {
+  claim every finding in result { findings.has(finding) }
+  claim result.size <= max_faults_per_core
+
+  var listed = without_combinations(findings)
+  listed.sort_by(finding => (finding.diagnosed.place.chain, finding.diagnosed.place.step))
+  listed.truncate(max_faults_per_core)
+  listed
 }
 
 // Leaves out each fault that was only others striking together.

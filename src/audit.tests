@@ -137,11 +137,48 @@ fn plain_findings(cluster: Cluster, errors: [Error]) -> List<Finding> {
     if found.size < 8 and not plainly_explain(found, error) { found.push(Finding(cluster, error)) }
   }
 
+  loop {
+    narrowest = plain_narrowest(errors.filter(error => not plainly_explain(found, error)))
+    if narrowest.is_empty() or settled_count(found, narrowest) >= 8 { break }
+    found.append(narrowest.map(error => Finding(cluster, error)))
+    if settled_count(found, narrowest) >= 8 { break }
+  }
+
+  kept = plainly_kept(found)
+  errors.flat_map(error => kept.filter(finding => finding.diagnosed == error)).first_items(8)
+}
+
+fn plainly_kept(found: [Finding]) -> List<Finding> {
   found.filter(finding => {
     bit_count = finding.test.wrong_bits().count_ones()
     smaller = found.filter(other => other.test.wrong_bits().count_ones() < bit_count)
     not plainly_explain(smaller, finding.diagnosed)
   })
+}
+
+fn settled_count(found: [Finding], narrowest: [Error]) -> Int {
+  plainly_kept(found)
+    .count(finding => not narrowest.any(error => is_part(error, finding.diagnosed)))
+}
+
+fn plain_narrowest(errors: [Error]) -> List<Error> {
+  var narrowest = List<Error>()
+  for _, of_op in errors.group_by(error => error.operation.op) {
+    for bit in 0..64 {
+      with_bit = of_op.filter(error => error.wrong_bits & (u64(1) << bit) != 0)
+      if with_bit.min_by(error => error.wrong_bits.count_ones()) is some(error) {
+        narrowest.push_unique(error)
+      }
+    }
+  }
+
+  narrowest
+}
+
+fn is_part(part: Error, whole: Error) -> Bool {
+  part.operation.op == whole.operation.op
+    and part.wrong_bits | whole.wrong_bits == whole.wrong_bits
+    and part.wrong_bits < whole.wrong_bits
 }
 
 fn sightings_of<T: Plain>(items: [T]) -> Sightings<T> {

@@ -5,6 +5,7 @@ import ./cluster { Cluster }
 import ./fault { CoreId, Fault }
 import ./finding { explain, fits, is_explained }
 import ./lockstep { Error, Lockstep, Place }
+import ./narrowest { Narrowest }
 import ./scan { ThreadCount, part_start, round_size }
 import ./sightings { Sightings }
 import ./tally { Job, Stretch, Workload }
@@ -24,6 +25,7 @@ pub fn faults_for(known: KnownFaults, core: CoreId) -> [Fault] {
 pub type Record {
   pub readonly errors: Count = 0,
   pub readonly unexplained: Sightings<Error> = Sightings {},
+  pub readonly narrowest_unexplained: Narrowest = Narrowest(),
   // For each of the faults, the errors that it fits.
   pub readonly strikes: List<Sightings<Place>>,
   // These two only say what the record is about, for its claims.
@@ -52,7 +54,11 @@ fn Record.add(edit self, faults: [Fault], error: Error) {
   claim @faults == old @faults and @history == old @history + [error]
 
   @errors += 1
-  if not explain(faults, error) { @unexplained.add(error) }
+  if not explain(faults, error) {
+    @unexplained.add(error)
+    @narrowest_unexplained.add(error)
+  }
+
   for at, fault in faults {
     invariant every i, each in faults {
       @strikes[i].is_of(strikes_among(if i < at { @history + [error] } else { @history }, each))
@@ -70,6 +76,7 @@ fn Record.append(edit self, later: Record) {
 
   @errors += later.errors
   @unexplained.append(later.unexplained)
+  @narrowest_unexplained.append(later.narrowest_unexplained)
   for at, strikes in later.strikes {
     invariant every i, each in @faults {
       @strikes[i].is_of(

@@ -50,6 +50,13 @@ expect_text 'outvoted     on 8,331,588 steps'
 expect_text 'Fault 2 of core 5'
 expect_replays $few
 
+# Eight faults in one op strike in all of their 247 combinations.
+crowd=$(for bit in 0 1 2 3 4 5 6 7; do echo "-f core=5,op=mul,a$((3 * bit))=1,flip=$bit"; done)
+expect_audit 1 $crowd
+[ "$(sed -n 's/^  wrong bits  *//p' out | sort | tr -d '\n')" = 01234567 ] \
+  && ! grep -q unexplained out || { echo "expected eight faults, but got: $(cat out)"; exit 1; }
+expect_same_on_any_threads 1 --chains 301 --steps 1000 $crowd
+
 # These faults are rare, so errors and ties are scattered over the threads' shares.
 rare="-f core=1,op=mul,a0=1,a2=0,a4=1,a6=0,a8=1,b1=0,b3=1,b5=0,flip=0"
 rare="--cores 3 $rare -f core=2,op=mul,a1=1,a3=0,b0=0,b2=1,flip=7 -f core=2,op=or,a0-15=1,flip=1"
