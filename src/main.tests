@@ -1183,6 +1183,79 @@ test "an audit lists eight faults in one op, in the order that they first strike
   })
 }
 
+test "an audit cautions that a trigger is too broad" with scenarios {
+  with_tool(() => {
+    faults = fault_options([
+      "core=5,op=add,a0=0,flip=3",
+      "core=5,op=add,b0=0,flip=3",
+    ])
+
+    command = "audit --seed 9 --chains 2 --steps 1000 {faults}"
+    expect run_command(command) == CommandResult {
+      exit_code: 1,
+      stdout: """
+        8 cores each ran 2 chains of 1,000 operations, from seed 9.
+        Found 1 suspect. The cores that won the votes give signature 2fad2e655203ba67.
+
+        Suspect: core 5
+          outvoted     on 135 steps
+
+        Fault 1 of core 5
+          struck       on 135 steps
+          first error  chain 0, step 15
+          operation    add
+          trigger      no single bit matters
+          caution      the trigger is too broad, so this may be several faults
+          wrong bits   3
+          short test   add:0x0:0x0
+          its result   0x8, against 0x0 from 7 cores
+
+        """,
+    }
+  })
+}
+
+test "a scan cautions that a trigger is too broad, for just that suspect" with scenarios {
+  with_tool(() => {
+    faults = fault_options([
+      "core=1,op=xor,a7=1,a0=0,flip=9",
+      "core=1,op=xor,a7=1,b2=0,flip=9",
+      "core=3,op=sub,a1=1,b5=0,flip=40-41",
+    ])
+
+    command = "scan --cores 5 --seed 2 --chains 3 --steps 400 {faults}"
+    expect run_command(command) == CommandResult {
+      exit_code: 1,
+      stdout: """
+        5 cores each ran 3 chains of 400 operations, from seed 2.
+        Found 2 suspects. The cores that won the votes give signature a14b6414b88f601b.
+
+        Suspect: core 1
+          outvoted     on 3 chains
+          witnesses    cores 0, 2, 4
+          first error  chain 0, step 13
+          operation    xor
+          trigger      a7=1
+          caution      the trigger is too broad, so this may be several faults
+          wrong bits   9
+          short test   xor:0x80:0x0
+          its result   0x280, against the witnesses' 0x80
+
+        Suspect: core 3
+          outvoted     on 3 chains
+          witnesses    cores 0, 2, 4
+          first error  chain 0, step 0
+          operation    sub
+          trigger      a1=1,b5=0
+          wrong bits   40-41
+          short test   sub:0x2:0x0
+          its result   0x30000000002, against the witnesses' 0x2
+
+        """,
+    }
+  })
+}
+
 test "only scan and audit take --stop, and it takes no value" with scenarios {
   with_tool(() => {
     expect run_command("{each("scan", "audit")} --help").stdout.contains("  --stop  ")
