@@ -2,6 +2,7 @@
 import sim
 import server/scenarios { CommandResult, run_command, start_command }
 import ./helpers { canceling_pair }
+import ./trigger { Operand, Trigger }
 
 fn with_tool(scene: fn()) { scenarios.run(main, autostart: false, scene) }
 
@@ -1252,6 +1253,39 @@ test "a scan cautions that a trigger is too broad, for just that suspect" with s
           its result   0x30000000002, against the witnesses' 0x2
 
         """,
+    }
+  })
+}
+
+// Each holds for that operation, and names a few of its low bits.
+fn triggers_true_of(operation: Operation) -> List<Trigger> {
+  List.filled_by(1 + Sim.below(2), _ => {
+    var trigger = Trigger {}
+    for _ in 0..1 + Sim.below(3) {
+      (operand, bit) = (sim.one_of(Operand.all), u64(1) << Sim.below(3))
+      trigger.add(operand, bit, (if operand is :a { operation.a } else { operation.b }) & bit != 0)
+    }
+
+    trigger
+  })
+}
+
+// One or two faults flip the same bit in the chain's only step.
+test "a trigger has a caution just when it isn't enough to set off a fault" with scenarios {
+  with_tool(() => {
+    for seed in 0..40 {
+      operation = Run(Core.healthy(), Chain(u64(seed), 0, 1)).step().0
+      fault = "core=1,op={operation.op.mnemonic},flip=3"
+      planted = triggers_true_of(operation)
+      faults = planted.map(trigger => "-f {fault},{trigger}").join(" ")
+      command = "{sim.one_of(["scan", "audit"])} --seed {seed} --chains 1 --steps 1 {faults}"
+      lines = run_command(command).stdout.lines()
+
+      at = lines.find_where(line => line.starts_with("  trigger ")) else panic("no trigger")
+      terms = lines[at].trim_prefix("  trigger").trim().split(',').filter(term => term.has('='))
+      printed = Fault.parse(fault + terms.map(term => ",{term}").join("")).trigger
+      is_enough = planted.any(trigger => printed.joined(trigger) == printed)
+      expect lines[at + 1].starts_with("  caution ") == not is_enough
     }
   })
 }
