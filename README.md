@@ -64,6 +64,17 @@ faults don't explain all of a core's errors, an `unexplained` line counts the re
 different bits are listed apart once each has struck alone, however often they strike together.
 NOTES.md has the exact rules.
 
+Faults that flip the same bit can't always be told apart, and may be reported as one, with a trigger
+that's too broad. So both commands flip every operand bit that isn't in the trigger, in the short
+test's last operation, and let the same cores vote again. If the suspect then agrees with the winner
+on any of the wrong bits, the report says so:
+
+      trigger      no single bit matters
+      caution      the trigger is too broad, so this may be several faults
+
+Another `--seed` may tell them apart. **The caution has a limit:** it tries only that one operation.
+If a fault strikes that too, or no answer wins, a trigger can be too broad with no caution.
+
 **To catch a rare fault, add `--stop`** to a scan or an audit. The run then ends with the first chain
 in which a core is outvoted, and `--chains` is only the most that it runs:
 

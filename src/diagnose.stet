@@ -8,8 +8,8 @@ import ./fault { Fault }
 import ./model { agree_for, never_coincide, operation_at, result_at, same_results_same_state }
 import ./ops { Operation }
 import ./shrink {
-  Symptom, describes, has_one_fault, is_minimal, one_fault_is_recovered, shrink, triggering_bits,
-  triggering_level,
+  Symptom, describes, has_one_fault, is_minimal, is_too_broad, one_fault_is_recovered, shrink,
+  triggering_bits, triggering_level,
 }
 import ./trial { FailingTest, Panel, fails_on, unanimous_witnesses_win }
 import ./trigger { Operand, Trigger, has_bit }
@@ -17,7 +17,13 @@ import ./trigger { Operand, Trigger, has_bit }
 // A fault may depend on what the core did just before, so the test starts with this many steps.
 const excerpt_size = 8
 
-pub data Diagnosis { step: Count, test: FailingTest, trigger: Trigger, origin: ProofOnly<Origin> }
+pub data Diagnosis {
+  step: Count,
+  test: FailingTest,
+  trigger: Trigger,
+  needs_caution: Bool,
+  origin: ProofOnly<Origin>,
+}
 
 // What the test was shrunk from. This is only for the claims.
 pub data Origin { excerpt: FailingTest, symptom: Symptom }
@@ -159,7 +165,8 @@ pub fn diagnose_excerpt(panel: Panel, step: Count, excerpt: [Operation]) -> Diag
     }
   }
 
-  Diagnosis { step, test, trigger, origin: proof_only(origin) }
+  needs_caution = is_too_broad(trigger, panel, test)
+  Diagnosis { step, test, trigger, needs_caution, origin: proof_only(origin) }
 }
 
 // No operations were kept, so this runs the chain again to see their operands.

@@ -133,6 +133,20 @@ test "a short test keeps the first error's trigger, whatever it passes on the wa
   }
 }
 
+// Flipping every bit of add:0:0 turns the first two faults off, and the others on.
+test "a known gap: a trigger that's too broad has no caution if the flipped test fails or ties" {
+  (others, needs_caution) = each(
+    (["core=1,op=add,a0-63=1,flip=4"][..], true),
+    (["core=1,op=add,a0-63=1,flip=3"][..], false),
+    (["core=0,op=add,a0-63=1,flip=4", "core=2,op=add,a0-63=1,flip=5"][..], false),
+  )
+
+  cluster = cluster_with(3, ["core=1,op=add,a0=0,flip=3", "core=1,op=add,b0=0,flip=3"] + others)
+  diagnosis = diagnose(cluster, first_blame(cluster, Chain(9, 0, 16))) else panic("no test")
+  expect diagnosis.trigger == Trigger {}
+  expect diagnosis.needs_caution == needs_caution
+}
+
 // It's kept as the evidence for the limit on a scan's witnesses that README.md states.
 test "a known gap: witnesses that share a fault on the suspect's wrong bit mislead a diagnosis" {
   (shared_trigger, found) = each(("a32-63=0", "a3=1,a63=1"), ("a3=0", ""))

@@ -13,6 +13,8 @@ pub data Finding {
   diagnosed: Error,
   fault: Fault,
   test: FailingTest,
+  // The fault's trigger is too broad.
+  needs_caution: Bool,
   // How many cores gave the winning answer to the test.
   votes: Count,
 }
@@ -51,7 +53,7 @@ pub fn Finding.new(cluster: Cluster, error: Error) -> Finding {
 
   proof everyone_votes_as_in_replay(panel, cluster, error.core, test.operations)
   votes = cluster.replay(test.operations).count(answer => answer == test.agreed_answer)
-  Finding { diagnosed: error, fault, test, votes }
+  Finding { diagnosed: error, fault, test, needs_caution: diagnosis.needs_caution, votes }
 }
 
 pub fn fits(fault: Fault, error: Error) -> Bool {

@@ -76,7 +76,7 @@ pub fn suspect_lines(suspect: Suspect, diagnosis: Diagnosis?) -> List<Text> {
   if diagnosis is some(found) {
     lines.push(field("first error", "chain {blame.chain.number}, step {found.step}"))
     winner = "the witnesses' 0x{found.test.agreed_answer.hex(1)}"
-    lines.append(diagnosis_lines(found.test, found.trigger, winner))
+    lines.append(diagnosis_lines(found.test, found.trigger, found.needs_caution, winner))
   } else {
     lines.push(field("first error", "chain {blame.chain.number}"))
     lines.push(field("short test", "none, since the error didn't repeat outside its chain"))
@@ -85,11 +85,23 @@ pub fn suspect_lines(suspect: Suspect, diagnosis: Diagnosis?) -> List<Text> {
   lines
 }
 
-fn diagnosis_lines(test: FailingTest, trigger: Trigger, winner: Str) -> List<Text> {
+fn diagnosis_lines(
+  test: FailingTest,
+  trigger: Trigger,
+  needs_caution: Bool,
+  winner: Str,
+) -> List<Text> {
   latest_first = test.operations.reversed().map(operation => operation.op.mnemonic)
-  [
+  var lines: List<Text> = [
     field("operation", latest_first.join(", right after ")),
     field("trigger", if trigger.bit_count() > 0 { "{trigger}" } else { "no single bit matters" }),
+  ]
+
+  if needs_caution {
+    lines.push(field("caution", "the trigger is too broad, so this may be several faults"))
+  }
+
+  lines + [
     field("wrong bits", bit_ranges(test.wrong_bits()).join(",")),
     field("short test", test.operations.map(operation => "{operation}").join(" ")),
     field("its result", "0x{test.suspect_answer.hex(1)}, against {winner}"),
@@ -118,7 +130,7 @@ fn finding_lines(finding: Finding, strikes: Sightings<Place>) -> List<Text> {
     field("first error", place_text(first)),
   ]
 
-  lines.append(diagnosis_lines(finding.test, finding.fault.trigger, winner))
+  lines.append(diagnosis_lines(finding.test, finding.fault.trigger, finding.needs_caution, winner))
   lines
 }
 

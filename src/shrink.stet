@@ -222,6 +222,14 @@ pub fn triggering_bits(panel: Panel, test: FailingTest) -> Trigger {
   trigger
 }
 
+// A wrong bit comes right when all of the last operation's bits outside the trigger are flipped.
+// Faults that strike together hide each other's triggers from any one flip, but seldom from this.
+pub fn is_too_broad(trigger: Trigger, panel: Panel, test: FailingTest) -> Bool {
+  last = test.operations.size - 1
+  changed = flipped(flipped(test.operations, last, :a, ~trigger.a.mask), last, :b, ~trigger.b.mask)
+  panel.wrong_bits_in(changed) is some(error) and error & test.wrong_bits() != test.wrong_bits()
+}
+
 fn value_of(operation: Operation, operand: Operand) -> u64 {
   match operand {
     :a => operation.a
