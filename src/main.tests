@@ -1290,6 +1290,39 @@ test "a trigger has a caution just when it isn't enough to set off a fault" with
   })
 }
 
+test "an audit stops in a long chain that a tie cuts short" with scenarios {
+  with_tool(() => {
+    faults = fault_options([
+      "core=0,op=mul,flip=0",
+      "core=2,op=mul,a2-4=1,a9-11=1,a14=1,a16-19=1,a21=1,a24=1,a27=1,a29-30=1,a32-34=1,"
+        + "a36-39=1,a0-1=0,a5-8=0,a12-13=0,a15=0,a20=0,a22-23=0,a25-26=0,a28=0,a31=0,a35=0,flip=1",
+    ])
+
+    command = "audit --stop --cores 3 --steps 10000000000 {faults}"
+    expect run_command(command) == CommandResult {
+      exit_code: 1,
+      stdout: """
+        3 cores each ran 1 chain of 10,000,000,000 operations, from seed 1.
+        The cores disagreed with no winner on 1 chain, first on chain 0, step 27. Nobody is blamed for that.
+        Stopped early, with 999 chains not run.
+
+        Suspect: core 0
+          outvoted     on 1 step
+
+        Fault 1 of core 0
+          struck       on 1 step
+          first error  chain 0, step 17
+          operation    mul
+          trigger      no single bit matters
+          wrong bits   0
+          short test   mul:0x0:0x0
+          its result   0x1, against 0x0 from 2 cores
+
+        """,
+    }
+  })
+}
+
 test "only scan and audit take --stop, and it takes no value" with scenarios {
   with_tool(() => {
     expect run_command("{each("scan", "audit")} --help").stdout.contains("  --stop  ")

@@ -37,3 +37,13 @@ for command in scan audit; do
   # Every chain has suspects, and only the first chain's may show.
   expect_stop 1 $largest $command --cores 300 --plant 280 --seed 9 --steps 1000
 done
+
+# A tie cuts the first chain short at step 27, and the chains after it would take minutes.
+early=core=2,op=mul,a2-4=1,a9-11=1,a14=1,a16-19=1,a21=1,a24=1,a27=1,a29-30=1,a32-34=1,a36-39=1
+early=$early,a0-1=0,a5-8=0,a12-13=0,a15=0,a20=0,a22-23=0,a25-26=0,a28=0,a31=0,a35=0,flip=1
+for threads in 1 2 3 256; do
+  code=0
+  timeout 20 "$PROGRAM" audit --stop --cores 3 --steps 10000000000 --threads $threads \
+    -f core=0,op=mul,flip=0 -f $early > out || code=$?
+  [ "$code" = 1 ] || { echo "on $threads threads: exit code $code: $(cat out)"; exit 1; }
+done
