@@ -1,4 +1,5 @@
 import sim
+import tasks
 import ./chain { Chain }
 import ./core { Core, Run }
 import ./fault { Fault }
@@ -7,7 +8,7 @@ import ./lockstep { Place }
 import ./ops { Op, Operation }
 import ./sightings { Sightings }
 import ./signature { Signature, fold }
-import ./trigger { Operand, Trigger }
+import ./trigger { Operand, Pattern, Trigger }
 
 fn listed_faults(found: Audit, core: CoreId) -> List<Text> {
   found.findings[core].map(finding => "{finding.fault}")
@@ -73,6 +74,39 @@ test "the first eight faults to strike alone are the ones listed, if they flip d
   expect found.findings[core].map(finding => finding.fault)
     == lone_strikers(planted, workload).first_items(8)
   expect (found.survey.suspects[core].unexplained.count == 0) == (planted.size <= 8)
+}
+
+// Goes on for some steps, and returns a fault in core 0 that strikes just the last of them.
+fn fault_further_on(edit run: Run, chain: Chain) -> Fault {
+  for _ in 0..Sim.below(sim.one_of([2, 300])) { _ = run.step() }
+
+  // Once b has fresh bits, no other step has the same operands.
+  while chain.step(run.position).constant != chain.step(run.position).salt { _ = run.step() }
+  Operation { op, a, b } = run.step().0
+  mask = u64.max_value()
+  trigger = Trigger { a: Pattern { mask, values: a }, b: Pattern { mask, values: b } }
+  Fault { core: 0, op, trigger, flips: 1 }
+}
+
+// Ties end the chains up to the one with the error. Those after it would take centuries.
+test "an audit that stops early is as quick as the chains that it ran, on any threads" (seed: u64) {
+  endless = Int.max_value()
+  workload = Workload { seed, chains: endless, steps: endless, stops_early: true }
+  last = Sim.below(sim.one_of([4, 60]))
+  var faults = List<Fault>()
+  for number in 0..=last {
+    chain = workload.chain(number)
+    var run = Run(Core.healthy(), chain)
+    if number == last { faults.push(fault_further_on(edit run, chain)) }
+    tie = fault_further_on(edit run, chain)
+    faults.append([tie, Fault { ..tie, core: 2, flips: 2 }])
+  }
+
+  (cluster, threads) = (Cluster(3, faults), sim.one_of([1, 2, 3, 4, 32, 256]))
+  limits = tasks.Limits { cpu: :total(5s) }
+  survey = tasks.isolated(limits, () => audit(cluster, workload, threads).survey)
+  expect survey.chains == last + 1 and survey.splits.count == last + 1
+  expect survey.suspects[0].errors == 1
 }
 
 // The rest of this file is a plain model, from the rules in NOTES.md. It runs each core by itself,
