@@ -74,5 +74,5 @@ None.
   of threads. Later chains that other threads had reached count as not run. A vote with no winner
   doesn't stop a run, but an error that an audit met earlier in the same chain does.
 - A run that stops early takes about as long as one that asks for just the chains that it ran,
-  whatever `--chains` is. One that finds nothing takes about as long as it does without `--stop`.
-  Either may wait for a chain that another thread began, which is longer if ties cut the rest short.
+  whatever `--chains` is, on any number of threads. One that finds nothing takes about as long as it
+  does without `--stop`, or somewhat longer if ties cut some of its chains short.

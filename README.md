@@ -139,11 +139,11 @@ striking together, up to 18 times in all. Every core votes on each short test, s
 time in proportion to the faults times the cores: about three seconds for each fault among a million
 cores. That includes faults that it diagnoses and doesn't list.
 
-With `--stop`, the threads take the chains in rounds, and the last round is finished. That wastes at
-most an eighth more chains, and one for each thread, however high `--chains` is. A round waits for
-its slowest chain, which shows in an audit of a few long chains that ties cut short. One that finds
-nothing took up to twice as long as without `--stop`. One that stops on a chain that ties early can
-wait for the whole of another, which is minutes with billions of steps. `--threads 1` avoids that.
+With `--stop`, the threads take the chains in rounds. That wastes at most an eighth more chains, and
+one for each thread, however high `--chains` is. A tie can make one of an audit's chains far shorter
+than the next, so its threads also pause as they go, and drop any chains past the stop unfinished. A
+round does wait for the slowest chain that it needs. So where ties cut long chains short, an audit
+took up to twice as long as asking for the chains that it ran.
 
 ## What's proved
 The claims compare the code with src/model.stet, a plain account of what a core with given faults
@@ -232,7 +232,7 @@ unchanged is only tested.
 - That real threads and vectors give the same report, with blames, ties, both or neither, and with
   or without `--stop`.
 - The numbers of chains that a report gives as run and not run, and that `--stop`'s rounds are few
-  and small. Its speed was measured by hand.
+  and small, and that an audit doesn't wait for a chain past the stop. Its speed was measured by hand.
 - That an audit lists the faults that NOTES.md's rules give, without those that were only others
   striking together. It's compared with a plain model.
 - That it lists just the planted faults, if they flip different bits and each strikes alone, or the

@@ -100,14 +100,31 @@ pub type Survey {
   // The steps that had no winner, each of which ended its chain.
   pub readonly splits: Sightings<Place> = Sightings {},
   pub readonly suspects: Suspects = Map(),
+  // The next chain, if it's partway through. Its errors so far are already in `suspects`.
+  paused: Lockstep? = none,
   pub readonly stretch: ProofOnly<Stretch>,
   pub readonly known: ProofOnly<KnownFaults>,
 }
   claim @chains == @stretch.end - @stretch.start
   claim @signature == sum_in(@stretch) % pow2(64)
   claim @splits.is_of(splits_in(@stretch))
-  claim every core: CoreId { history_of(@suspects, core) == errors_in(@stretch, core) }
+  claim if @paused is some(lockstep) {
+    @stretch.end < Int.max_value()
+      and lockstep.is_of(@stretch.job.cluster, @stretch.job.chain(@stretch.end))
+      and lockstep.position <= @stretch.job.steps
+  }
+
+  claim every core: CoreId {
+    history_of(@suspects, core)
+      == errors_in(@stretch, core) + errors_so_far(@stretch, @paused, core)
+  }
+
   claim are_set_against(@suspects, @known)
+
+spec fn errors_so_far(stretch: Stretch, paused: Lockstep?, core: CoreId) -> [Error] {
+  lockstep = paused else return []
+  chain_errors(stretch.job.cluster, stretch.job.chain(stretch.end), lockstep.position, core)
+}
 
 spec fn history_of(suspects: Suspects, core: CoreId) -> [Error] {
   if suspects.get(core) is some(record) { record.history } else { [] }
@@ -127,10 +144,15 @@ pub spec fn Survey.covers(
   start: Count,
   end: Count,
 ) -> Bool {
-  identical(@stretch, Stretch { job: Job.of(cluster, workload), start, end })
+  identical(@stretch, Stretch { job: Job.of(cluster, workload), start, end }) and @is_whole()
 }
 
+// It has no chain that's partway through.
+pub fn Survey.is_whole(self) -> Bool { @paused is none }
+
 pub proof fn suspects_have_erred(found: Survey) {
+  require found.is_whole()
+
   claim found.suspects.is_empty() == has_no_error(found.stretch)
 
   errors_come_from_chains(found.stretch)
@@ -138,9 +160,13 @@ pub proof fn suspects_have_erred(found: Survey) {
 }
 
 // Each part is kept to its round's end and may name nearly every core, so there are only a few.
-const part_count = 32
+const max_parts = 32
 
-// `threads` only affects the size of the rounds. The survey is the same for any number.
+// `threads` only affects how the work is cut up. The survey is the same for any number.
+//
+// A tie can end one chain at once while the next takes hours, and threads can't be called back. So
+// in a run that may stop, each part has its own thread, and they all pause after a turn of some
+// steps. A turn only grows with the steps of a part that's needed, so little of the last is wasted.
 pub fn survey(
   cluster: Cluster,
   workload: Workload,
@@ -150,20 +176,27 @@ pub fn survey(
   claim result.covers(cluster, workload, 0, result.chains) and identical(result.known, known)
   claim ends_audit(result.stretch, workload, workload.chains)
 
-  var total = Survey.of(cluster, workload, known, 0, 0)
+  count = if workload.stops_early { min(threads, max_parts) } else { max_parts }
+  var turn = if workload.stops_early { 1 } else { Int.max_value() }
+  var total = Survey(cluster, workload, known, 0)
   while total.chains < workload.chains {
     first = total.chains
-    size = round_size(workload, first, min(threads, part_count))
-    parts = parallel.filled_by(part_count, part => {
-      start = first + part_start(size, part_count, part)
-      Survey.of(cluster, workload, known, start, first + part_start(size, part_count, part + 1))
+    size = round_size(workload, first, count)
+    var parts = List.filled_by(count, at => {
+      (start, end) = (first + part_start(size, count, at), first + part_start(size, count, at + 1))
+      Part { survey: Survey(cluster, workload, known, start), start, end }
     })
 
-    for done, part in parts {
-      invariant total.covers(cluster, workload, 0, first + part_start(size, part_count, done))
+    for at in 0..count {
+      invariant total.covers(cluster, workload, 0, first + part_start(size, count, at))
       invariant not workload.stops_early or has_no_error(total.stretch)
 
-      total.append(part)
+      while not parts[at].is_done(workload) {
+        parts = parallel.map(parts, part => part.resumed_for(turn, cluster, workload, known))
+        if not parts[at].is_done(workload) { turn += turn / 8 + 1 }
+      }
+
+      total.append(parts[at].survey)
       if total.stops(workload) { return total }
     }
   }
@@ -171,70 +204,93 @@ pub fn survey(
   total
 }
 
-// Runs the chains from `start` up to `end`, in order, or until one of them stops the run.
-fn Survey.of(
+// The chains from `start` up to `end`, which run in order, or until one of them stops the run.
+data Part { survey: Survey, start: Count, end: Count }
+
+fn Part.is_done(self, workload: Workload) -> Bool {
+  @survey.is_whole() and (@start + @survey.chains == @end or @survey.stops(workload))
+}
+
+// Returns the part after at most that many more steps. It works on a copy, since threads that edit
+// neighbors in a list slow each other down.
+fn Part.resumed_for(
+  self,
+  steps: Count,
   cluster: Cluster,
   workload: Workload,
   known: KnownFaults,
-  start: Count,
-  end: Count,
-) -> Survey {
-  require start <= end
-  claim result.covers(cluster, workload, start, start + result.chains)
-    and identical(result.known, known)
-  claim ends_audit(result.stretch, workload, end)
-
-  var part = Survey {
-    stretch: proof_only(Stretch { job: Job.of(cluster, workload), start, end: start }),
-    known: proof_only(known),
-  }
-
-  for number in start..end {
-    invariant part.covers(cluster, workload, start, number) and identical(part.known, known)
-    invariant not workload.stops_early or has_no_error(part.stretch)
-
-    part.add_chain(cluster, workload.chain(number), known)
-    if part.stops(workload) { break }
+) -> Part {
+  var part = self, left = steps
+  while left > 0 and not part.is_done(workload) {
+    left -= part.survey.run_chain(cluster, workload.chain(@start + part.survey.chains), known, left)
   }
 
   part
 }
 
+// It has no chains yet, and its first will be `start`.
+fn Survey.new(cluster: Cluster, workload: Workload, known: KnownFaults, start: Count) -> Survey {
+  Survey {
+    stretch: proof_only(Stretch { job: Job.of(cluster, workload), start, end: start }),
+    known: proof_only(known),
+  }
+}
+
 fn Survey.stops(self, workload: Workload) -> Bool {
+  proved require @is_whole()
   claim result == (workload.stops_early and not has_no_error(@stretch))
 
   proof suspects_have_erred(self)
   workload.stops_early and not @suspects.is_empty()
 }
 
-fn Survey.add_chain(edit self, cluster: Cluster, chain: Chain, known: KnownFaults) {
+// Begins or resumes the next chain, and pauses it if it outlasts `max_steps`. Returns how many
+// steps it voted on.
+fn Survey.run_chain(
+  edit self,
+  cluster: Cluster,
+  chain: Chain,
+  known: KnownFaults,
+  max_steps: Count,
+) -> Count {
   proved require identical(cluster, @stretch.job.cluster) and identical(known, @known)
   proved require @stretch.end < Int.max_value() and chain == @stretch.job.chain(@stretch.end)
-  claim identical(@stretch, Stretch { ..old @stretch, end: old @stretch.end + 1 })
+  claim identical(@stretch, Stretch { ..old @stretch, end: old @stretch.end + Int(@is_whole()) })
   claim identical(@known, known)
 
   proof next_chain_joins(@stretch)
-  @stretch = proof_only(Stretch { ..@stretch, end: chain.number + 1 })
-  @chains += 1
-  var lockstep = Lockstep(chain)
-  while lockstep.position < chain.length {
-    invariant lockstep.is_of(cluster, chain) and lockstep.position <= chain.length
+  var lockstep = @paused.take() else Lockstep(chain), has_tied = false
+  start = lockstep.position
+  end = start + min(max_steps, chain.length - start)
+  while lockstep.position < end {
+    invariant lockstep.is_of(cluster, chain) and start <= lockstep.position <= end
     invariant are_set_against(@suspects, known)
     invariant every core: CoreId {
       history_of(@suspects, core)
-        == history_of(old @suspects, core) + chain_errors(cluster, chain, lockstep.position, core)
+        == errors_in(@stretch, core) + chain_errors(cluster, chain, lockstep.position, core)
     }
 
     errors = lockstep.step(cluster) else {
       proof split_ends_chain(cluster, chain, lockstep.position, chain.length)
-      @splits.add(lockstep.place())
-      return
+      has_tied = true
+      break
     }
 
     add_errors(edit @suspects, errors, known)
   }
 
-  @signature = @signature +% lockstep.signature.sum
+  if has_tied {
+    @splits.add(lockstep.place())
+  } else if end == chain.length {
+    @signature = @signature +% lockstep.signature.sum
+  } else {
+    @paused = lockstep
+    return max_steps
+  }
+
+  @stretch = proof_only(Stretch { ..@stretch, end: chain.number + 1 })
+  @chains += 1
+  lockstep.position - start + Int(has_tied)
 }
 
 fn add_errors(edit suspects: Suspects, errors: [Error], known: KnownFaults) {
@@ -260,8 +316,9 @@ fn add_errors(edit suspects: Suspects, errors: [Error], known: KnownFaults) {
 
 fn Survey.append(edit self, later: Survey) {
   proved require later.stretch.follows(@stretch) and identical(later.known, @known)
+  proved require @is_whole() and later.is_whole()
   claim identical(@stretch, Stretch { ..old @stretch, end: later.stretch.end })
-  claim identical(@known, old @known)
+  claim identical(@known, old @known) and @is_whole()
 
   proof stretches_join(@stretch, later.stretch)
   @stretch = proof_only(Stretch { ..@stretch, end: later.stretch.end })
