@@ -75,3 +75,8 @@ for seed in 1 2 3 4 5 6; do
   expect_exit 1 replay -f "$fault" $(field 'short test')
   expect_text "Core $core gives"
 done
+
+# A report that couldn't be written mustn't look like a finished one.
+code=0
+"$PROGRAM" scan --chains 1 -f core=1,op=add,flip=0 > /dev/full 2> out || code=$?
+[ "$code" = 101 ] || { echo "a full disk: expected exit code 101, but got $code"; exit 1; }
