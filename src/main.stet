@@ -224,6 +224,9 @@ fn dispatch(command: Command) -> u8 {
 }
 
 fn main() -> u8 {
+  // Whatever a command found, it exits with 101 unless all that it printed was written.
+  claim after Console.print(_) returned _ { Stdout.flush returned :done or result == 101 }
+
   command = cli.read<Command>("corefinder") catch e { return cli.report(e) }
   dispatch(command) catch UsageError { message } {
     io.report(usage_exit_code, "corefinder: {system.unquoted_line(message)}")

@@ -76,7 +76,14 @@ for seed in 1 2 3 4 5 6; do
   expect_text "Core $core gives"
 done
 
-# A report that couldn't be written mustn't look like a finished one.
-code=0
-"$PROGRAM" scan --chains 1 -f core=1,op=add,flip=0 > /dev/full 2> out || code=$?
-[ "$code" = 101 ] || { echo "a full disk: expected exit code 101, but got $code"; exit 1; }
+# A report that couldn't be written mustn't look like a finished one, whatever it would have said.
+fault="-f core=1,op=add,flip=0"
+for command in --help list "scan --chains 1" "scan --chains 1 $fault" "audit --chains 1 $fault" \
+  "scan --chains 1 --cores 2 $fault" "audit --chains 1 --cores 2 $fault" "replay $fault add:1:1" \
+  "scan --chains 1 --steps 9000 --cores 2000 --plant 900"; do
+  for output in '> /dev/full' '>&-'; do
+    code=0
+    eval '"$PROGRAM" $command 2> out' "$output" || code=$?
+    [ "$code" = 101 ] || { echo "$command $output: expected 101, but got $code"; exit 1; }
+  done
+done
