@@ -109,8 +109,9 @@ Each command's `--help` has its options.
 | 1 | A core is blamed |
 | 2 | The command line is wrong |
 | 3 | Cores disagree, but no answer won, so nobody is blamed |
-| 101 | Its output couldn't be written, or it has a bug |
+| 101 | Its output couldn't be written, whatever it found, or it has a bug |
 | 102 | It ran out of memory, as it may with billions of cores |
+| 141 | The reader of its pipe went away |
 
 ## Faults
 | Term | Meaning |
@@ -218,6 +219,10 @@ unchanged is only tested.
   later result differs. But later results usually do differ, since they read the wrong one, and
   it isn't proved that their changes never cancel it out. **Two faults can be crafted to hide each
   other**, and the scan then misses them. `audit` doesn't.
+
+**Lost output**
+- Every command's output is flushed before it exits. If that fails, other than by a closed pipe, the
+  exit code is 101, whatever is said above. If it succeeds, the exit code is the command's own.
 
 **Memory**
 - A scan's step allocates nothing, and its results have at most one entry for each core, with at most

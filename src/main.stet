@@ -60,6 +60,8 @@ ScanOptions is cli.Cli { faults as "-f --fault FAULT" }
 ReplayOptions is cli.Cli { faults as "-f --fault FAULT" }
 
 const usage_exit_code: u8 = 2
+const lost_output_exit_code: u8 = 101
+const closed_pipe_exit_code: u8 = 141
 
 table exit_code(is_anyone_blamed: Bool, is_any_vote_split: Bool) -> u8 {
   true  | _     => 1
@@ -223,12 +225,33 @@ fn dispatch(command: Command) -> u8 {
   }
 }
 
-fn main() -> u8 {
-  // Whatever a command found, it exits with 101 unless all that it printed was written.
-  claim after Console.print(_) returned _ { Stdout.flush returned :done or result == 101 }
-
+fn run_command_line() -> u8 {
   command = cli.read<Command>("corefinder") catch e { return cli.report(e) }
   dispatch(command) catch UsageError { message } {
     io.report(usage_exit_code, "corefinder: {system.unquoted_line(message)}")
+  }
+}
+
+fn main() -> u8 {
+  // Whatever a command found, it exits with 101 unless all that it printed was written, or the
+  // reader of its pipe has gone.
+  claim after Console.print(_) returned _ {
+    Stdout.flush returned :done or Stdout.flush returned :failed(:closed) or result == 101
+  }
+
+  // Otherwise, the exit code is the command's.
+  claim run_command_line.calls.size == 1
+  claim after run_command_line() returned found {
+    Stdout.flush returned :failed(_) or result == found
+  }
+
+  code = run_command_line()
+
+  // The runtime would only report lost output in place of an exit code of 0.
+  match Stdout.flush() {
+    :done => code
+    :failed(:closed) => closed_pipe_exit_code
+    :failed(_) =>
+      io.report(lost_output_exit_code, "The program couldn't write its standard output.")
   }
 }

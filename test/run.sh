@@ -87,3 +87,12 @@ for command in --help list "scan --chains 1" "scan --chains 1 $fault" "audit --c
     [ "$code" = 101 ] || { echo "$command $output: expected 101, but got $code"; exit 1; }
   done
 done
+
+# A closed pipe isn't lost output, even if its signal is ignored. Its only reader is closed first.
+mkfifo pipe
+exec 3<> pipe 4> pipe 3<&-
+for action in - ''; do
+  code=0
+  (trap "$action" PIPE; exec "$PROGRAM" scan --chains 1 $fault >&4) || code=$?
+  [ "$code" = 141 ] || { echo "a closed pipe: expected 141, but got $code"; exit 1; }
+done
