@@ -186,6 +186,10 @@ plain loop's results.
 - Each suspect in the report is one of the audit's, and comes with its own counts and faults. The
   exit code follows the same rule as a scan's.
 
+**The warning**
+- Both commands make the warning's line just when at least half of the cores are suspects. Without
+  it, a core with no fault only loses a vote to a wrong answer that more than half of the cores gave.
+
 **Stopping early**
 - With `--stop`, a run's results cover the chains up to and including the first in which a core is
   outvoted, on any number of threads. If there's no such chain, or no `--stop`, they cover all of

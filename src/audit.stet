@@ -56,6 +56,7 @@ pub fn audit(cluster: Cluster, workload: Workload, threads: ThreadCount) -> Audi
 
   last_survey = find_faults(edit findings, cluster, workload, threads)
   ran = workload.cut_to(last_survey.chains)
+  surveyed = findings
 
   // A core's very narrowest error settles a place for good, so there are at most eight rounds.
   var open_cores = findings.keys()
@@ -67,7 +68,7 @@ pub fn audit(cluster: Cluster, workload: Workload, threads: ThreadCount) -> Audi
 
   var listed = Findings()
   for core, own in findings { listed[core] = faults_to_list(own) }
-  if listed == findings { return Audit { findings, survey: last_survey } }
+  if listed == surveyed { return Audit { findings: surveyed, survey: last_survey } }
 
   // A fault that's left out may have been the only one to explain some errors.
   Audit { findings: listed, survey: survey(cluster, ran, faults_in(listed), threads) }

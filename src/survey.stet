@@ -10,8 +10,8 @@ import ./scan { ThreadCount, part_start, round_size }
 import ./sightings { Sightings }
 import ./tally { Job, Stretch, Workload }
 import ./voted {
-  chain_errors, ends_audit, errors_come_from_chains, errors_in, has_no_error, next_chain_joins,
-  split_ends_chain, splits_in, stretches_join, sum_in,
+  chain_errors, chain_sum, ends_audit, errors_come_from_chains, errors_at, errors_in, errors_stand,
+  has_no_error, next_chain_joins, split_ends_chain, splits_in, stretches_join, sum_in,
 }
 
 // The faults that have been found so far in each core.
@@ -159,6 +159,23 @@ pub proof fn suspects_have_erred(found: Survey) {
   prove every core, _ in found.suspects { errors_in(found.stretch, core).size > 0 }
 }
 
+pub proof fn losers_are_suspects(found: Survey, number: Count, position: Count, core: CoreId) {
+  spec job = found.stretch.job
+
+  require found.stretch.start <= number < found.stretch.end, position < job.steps
+
+  claim errors_at(job.cluster, job.chain(number), position, core).is_empty()
+    or found.suspects.has(core)
+
+  errors_stand(job.cluster, job.chain(number), position, job.steps, core)
+  earlier = Stretch { ..found.stretch, end: number }
+  next_chain_joins(earlier)
+  stretches_join(
+    Stretch { ..earlier, end: number + 1 },
+    Stretch { ..found.stretch, start: number + 1 },
+  )
+}
+
 // Each part is kept to its round's end and may name nearly every core, so there are only a few.
 const max_parts = 32
 
@@ -190,8 +207,13 @@ pub fn survey(
     for at in 0..count {
       invariant total.covers(cluster, workload, 0, first + part_start(size, count, at))
       invariant not workload.stops_early or has_no_error(total.stretch)
+      invariant are_shares(parts, first, size, count)
+      invariant every part in parts { part.is_under_way(cluster, workload, known) }
 
       while not parts[at].is_done(workload) {
+        invariant are_shares(parts, first, size, count)
+        invariant every part in parts { part.is_under_way(cluster, workload, known) }
+
         parts = parallel.map(parts, part => part.resumed_for(turn, cluster, workload, known))
         if not parts[at].is_done(workload) { turn += turn / 8 + 1 }
       }
@@ -207,6 +229,25 @@ pub fn survey(
 // The chains from `start` up to `end`, which run in order, or until one of them stops the run.
 data Part { survey: Survey, start: Count, end: Count }
 
+spec fn are_shares(parts: [Part], first: Count, size: Count, count: Int) -> Bool {
+  count > 0 and parts.size == count and every at, part in parts {
+    part.start == first + part_start(size, count, at)
+      and part.end == first + part_start(size, count, at + 1)
+  }
+}
+
+// Its survey has got some way through those chains, and hasn't gone past one that stops the run.
+spec fn Part.is_under_way(self, cluster: Cluster, workload: Workload, known: KnownFaults) -> Bool {
+  stretch = @survey.stretch
+  identical(stretch.job, Job.of(cluster, workload))
+    and identical(@survey.known, known)
+    and stretch.start == @start
+    and stretch.end <= @end
+    and ends_audit(stretch, workload, stretch.end)
+    and (@survey.is_whole()
+      or (stretch.end < @end and (not workload.stops_early or has_no_error(stretch))))
+}
+
 fn Part.is_done(self, workload: Workload) -> Bool {
   @survey.is_whole() and (@start + @survey.chains == @end or @survey.stops(workload))
 }
@@ -220,8 +261,17 @@ fn Part.resumed_for(
   workload: Workload,
   known: KnownFaults,
 ) -> Part {
+  proved require @is_under_way(cluster, workload, known)
+  claim result.is_under_way(cluster, workload, known)
+    and result.start == @start
+    and result.end == @end
+
   var part = self, left = steps
   while left > 0 and not part.is_done(workload) {
+    invariant part.is_under_way(cluster, workload, known)
+      and part.start == @start
+      and part.end == @end
+
     left -= part.survey.run_chain(cluster, workload.chain(@start + part.survey.chains), known, left)
   }
 
@@ -263,7 +313,7 @@ fn Survey.run_chain(
   start = lockstep.position
   end = start + min(max_steps, chain.length - start)
   while lockstep.position < end {
-    invariant lockstep.is_of(cluster, chain) and start <= lockstep.position <= end
+    invariant lockstep.is_of(cluster, chain) and start <= lockstep.position <= end and not has_tied
     invariant are_set_against(@suspects, known)
     invariant every core: CoreId {
       history_of(@suspects, core)
@@ -280,14 +330,17 @@ fn Survey.run_chain(
   }
 
   if has_tied {
+    prove chain_sum(cluster, chain) == 0
     @splits.add(lockstep.place())
   } else if end == chain.length {
+    prove chain_sum(cluster, chain) == lockstep.signature.sum
     @signature = @signature +% lockstep.signature.sum
   } else {
     @paused = lockstep
     return max_steps
   }
 
+  prove @signature == (sum_in(@stretch) + chain_sum(cluster, chain)) % pow2(64)
   @stretch = proof_only(Stretch { ..@stretch, end: chain.number + 1 })
   @chains += 1
   lockstep.position - start + Int(has_tied)

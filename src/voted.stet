@@ -112,6 +112,22 @@ pub proof fn split_ends_chain(cluster: Cluster, chain: Chain, position: Count, s
   if steps > position + 1 { split_ends_chain(cluster, chain, position, steps - 1) }
 }
 
+pub proof fn errors_stand(
+  cluster: Cluster,
+  chain: Chain,
+  position: Count,
+  steps: Count,
+  core: CoreId,
+) {
+  require position < steps
+  decreases steps
+
+  claim chain_errors(cluster, chain, steps, core).size
+    >= errors_at(cluster, chain, position, core).size
+
+  if steps > position + 1 { errors_stand(cluster, chain, position, steps - 1, core) }
+}
+
 pub proof fn stretches_join(earlier: Stretch, later: Stretch) {
   require later.follows(earlier)
 
