@@ -211,8 +211,9 @@ plain loop's results.
 - The triggering bits are just those whose flip alone, in the first error or in the test, puts a
   wrong bit right, apart from any that aren't true of the first error.
 - If the suspect has one fault and its witnesses have none, the operation, triggering bits and wrong
-  bits are exactly that fault's. Finding its `after` is only tested. If there are more faults, it's
-  only tested that the operation that's named is the first error's.
+  bits are exactly that fault's, and there's no caution. Finding its `after` is only tested. If there
+  are more faults, it's only tested that the operation that's named is the first error's, and that a
+  trigger that's too broad gets its caution.
 
 An audit shrinks its tests and finds their triggers with the same proved code. That it reports them
 unchanged is only tested.

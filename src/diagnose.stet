@@ -8,8 +8,8 @@ import ./fault { Fault }
 import ./model { agree_for, never_coincide, operation_at, result_at, same_results_same_state }
 import ./ops { Operation }
 import ./shrink {
-  Symptom, describes, has_one_fault, is_minimal, is_too_broad, one_fault_is_recovered, shrink,
-  triggering_bits, triggering_level,
+  Symptom, describes, has_one_fault, is_minimal, is_too_broad, one_fault_is_recovered,
+  one_fault_needs_no_caution, shrink, triggering_bits, triggering_level,
 }
 import ./trial { FailingTest, Panel, fails_on, unanimous_witnesses_win }
 import ./trigger { Operand, Trigger, has_bit }
@@ -108,7 +108,7 @@ pub fn diagnose(cluster: Cluster, blame: Blame) -> Diagnosis? {
 
   // If the suspect has one fault and its witnesses have none, that's the fault that's described.
   claim if result is some(diagnosis) and lone_fault(cluster, blame) is some(fault) {
-    describes(fault, diagnosis.test, diagnosis.trigger)
+    describes(fault, diagnosis.test, diagnosis.trigger) and not diagnosis.needs_caution
   }
 
   step = first_wrong_step(cluster, blame)
@@ -142,7 +142,9 @@ pub fn diagnose_excerpt(panel: Panel, step: Count, excerpt: [Operation]) -> Diag
 
   claim if result is some(diagnosis) {
     every fault: Fault {
-      if has_one_fault(panel, fault) { describes(fault, diagnosis.test, diagnosis.trigger) }
+      if has_one_fault(panel, fault) {
+        describes(fault, diagnosis.test, diagnosis.trigger) and not diagnosis.needs_caution
+      }
     }
   }
 
@@ -156,16 +158,17 @@ pub fn diagnose_excerpt(panel: Panel, step: Count, excerpt: [Operation]) -> Diag
   test_trigger = triggering_bits(panel, test)
   error = excerpt[excerpt.size - 1]
   trigger = symptom.trigger.joined(test_trigger).true_of(error.a, error.b)
+  needs_caution = is_too_broad(trigger, panel, test)
   prove every fault: Fault {
-    if has_one_fault(panel, fault) { describes(fault, test, trigger) }
+    if has_one_fault(panel, fault) { describes(fault, test, trigger) and not needs_caution }
   } by {
     if has_one_fault(panel, fault) {
       one_fault_is_recovered(panel, fault, origin.excerpt, symptom.trigger)
       one_fault_is_recovered(panel, fault, test, test_trigger)
+      one_fault_needs_no_caution(panel, fault, test, trigger)
     }
   }
 
-  needs_caution = is_too_broad(trigger, panel, test)
   Diagnosis { step, test, trigger, needs_caution, origin: proof_only(origin) }
 }
 

@@ -267,6 +267,33 @@ pub spec fn describes(fault: Fault, test: FailingTest, trigger: Trigger) -> Bool
     }
 }
 
+pub proof fn one_fault_needs_no_caution(
+  panel: Panel,
+  fault: Fault,
+  test: FailingTest,
+  trigger: Trigger,
+) {
+  require has_one_fault(panel, fault), fails_on(panel, test), describes(fault, test, trigger)
+
+  claim not is_too_broad(trigger, panel, test)
+
+  at = test.operations.size - 1
+  last = test.operations[at]
+  prove every position in 0..64 {
+    trigger.level(:a, position) == fault.trigger.level(:a, position)
+      and trigger.level(:b, position) == fault.trigger.level(:b, position)
+  }
+
+  other_bits_keep_match(fault.trigger.a, trigger.a.mask, last.a)
+  other_bits_keep_match(fault.trigger.b, trigger.b.mask, last.b)
+  one_fault_decides(panel, fault, test.operations)
+  one_fault_decides(
+    panel,
+    fault,
+    with_flip(with_flip(test.operations, at, :a, ~trigger.a.mask), at, :b, ~trigger.b.mask),
+  )
+}
+
 pub proof fn one_fault_is_recovered(
   panel: Panel,
   fault: Fault,

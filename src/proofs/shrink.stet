@@ -50,6 +50,12 @@ proof fn flip_breaks_match(pattern: Pattern, word: u64, position: Bit) {
   }
 }
 
+proof fn other_bits_keep_match(pattern: Pattern, mask: u64, word: u64) {
+  require every position in 0..64 { has_bit(mask, position) == has_bit(pattern.mask, position) }
+
+  claim (word ^ ~mask) & pattern.mask == word & pattern.mask
+}
+
 proof fn bit_is_all_or_nothing(word: u64, position: Bit) {
   claim word & (u64(1) << position) == 0 or word & (u64(1) << position) == u64(1) << position
 }
