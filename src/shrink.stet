@@ -279,10 +279,6 @@ pub proof fn one_fault_needs_no_caution(
 
   at = test.operations.size - 1
   last = test.operations[at]
-  prove every position in 0..64 {
-    trigger.level(:a, position) == fault.trigger.level(:a, position)
-      and trigger.level(:b, position) == fault.trigger.level(:b, position)
-  }
 
   other_bits_keep_match(fault.trigger.a, trigger.a.mask, last.a)
   other_bits_keep_match(fault.trigger.b, trigger.b.mask, last.b)

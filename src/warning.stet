@@ -69,7 +69,6 @@ pub proof fn only_a_wrong_majority_misleads_an_audit(
     if winner_of(answers) is some(winner) {
       prove answer_with(cluster.faults_of(core), state.previous, operation)
         == operation.op.compute(operation.a, operation.b)
-      prove answer_with(cluster.faults_of(core), state.previous, operation) != winner
       prove every id in 0..cluster.size { answers[id] == winner or survey.suspects.has(id) } by {
         losers_are_suspects(survey, number, position, id)
       }
@@ -87,9 +86,6 @@ proof fn the_rest_agree<T: Equal + Copy>(answers: [T], winner: T, suspects: [Cor
   claim votes_for(answers, winner) + suspects.size >= answers.size
 
   losers = range_list(0, answers.size).filter(id => answers[id] != winner)
-  prove every n in 0..=answers.size {
-    votes_for(answers[..n], winner) + range_list(0, n).count(id => answers[id] != winner) == n
-  }
 
   pigeonhole(losers, id => id, suspects.map(id => Int(id)))
 }
