@@ -257,4 +257,4 @@ unchanged is only tested.
 The built program's memory was measured by hand, on four threads. It's under 2 MB for 8 cores, with
 50 million chains or 30 million steps, 7 MB for 2,000 faulty cores, and 70 MB for a million cores.
 An audit of 8 cores is under 2 MB too, with 250 million errors, and one of a million cores takes
-90 MB. It keeps up to 32 sets of counts for each suspect, so 2,000 faulty cores took up to 15 MB.
+90 MB. It keeps up to 32 sets of counts for each suspect, so 2,000 faulty cores took up to 26 MB.

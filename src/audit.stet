@@ -70,7 +70,7 @@ pub fn audit(cluster: Cluster, workload: Workload, threads: ThreadCount) -> Audi
   for core, own in findings { listed[core] = faults_to_list(own) }
   if listed == surveyed { return Audit { findings: surveyed, survey: last_survey } }
 
-  // A fault that's left out may have been the only one to explain some errors.
+  // The counts have to be for the listed faults, which may explain more errors or fewer.
   Audit { findings: listed, survey: survey(cluster, ran, faults_in(listed), threads) }
 }
 

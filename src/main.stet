@@ -137,7 +137,7 @@ fn run_scan(options: ScanOptions) -> u8 {
       cluster.size == options.cores
         and workload == options.workload()
         and report.suspect_lines.calls.size == tally.suspects.size
-        and (report.warning_line called) == needs_warning(tally.suspects.size, cluster.size)
+        and (report.warning_line called) == (2 * tally.suspects.size >= cluster.size)
         and (result == 1) == (tally.suspects.size > 0)
         and (result == 0) == (tally.suspects.size == 0 and tally.splits is none)
     }
@@ -175,7 +175,7 @@ fn run_audit(options: ScanOptions) -> u8 {
       cluster.size == options.cores
         and workload == options.workload()
         and report.audit_suspect_lines.calls.size == found.survey.suspects.size
-        and (report.warning_line called) == needs_warning(found.survey.suspects.size, cluster.size)
+        and (report.warning_line called) == (2 * found.survey.suspects.size >= cluster.size)
         and (result == 1) == (found.survey.suspects.size > 0)
         and (result == 0) == (found.survey.suspects.size == 0 and found.survey.splits.count == 0)
     }

@@ -279,7 +279,6 @@ pub proof fn one_fault_needs_no_caution(
 
   at = test.operations.size - 1
   last = test.operations[at]
-
   other_bits_keep_match(fault.trigger.a, trigger.a.mask, last.a)
   other_bits_keep_match(fault.trigger.b, trigger.b.mask, last.b)
   one_fault_decides(panel, fault, test.operations)
