@@ -26,7 +26,7 @@ test "two faults that first strike together are listed apart, once each has stru
   expect record.strikes.all(strikes => strikes.first == Place { chain: 0, step: 9 })
 }
 
-test "until then, they're listed as one" {
+test "two faults that have only ever struck together are listed as one" {
   found = audit(cluster_with(3, overlapping_pair), Workload { seed: 1, chains: 1, steps: 10 }, 1)
   expect listed_faults(found, 1) == ["core=1,op=add,a0=1,b0=1,flip=8-9"]
 }

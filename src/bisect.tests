@@ -24,7 +24,7 @@ test "bisecting finds the first wrong result" (seed: u64, length: u8, op: Op) {
   expect bisected(cluster, chain) == first_wrong_result(cluster, chain)
 }
 
-test "it may be a chain's first step or its last" {
+test "the first wrong step may be a chain's first step or its last" {
   // This chain begins with rotl, copyrev, and, copy.
   expect bisected(cluster_with(3, ["core=1,op=rotl,flip=0"]), Chain(1, 0, each(1, 2, 99))) == 0
   expect bisected(cluster_with(3, ["core=1,op=copy,flip=0"]), Chain(1, 0, 4)) == 3

@@ -45,6 +45,16 @@ test "shrinking doesn't swap the suspect's error for one that its witnesses shar
   expect "{diagnosis.trigger}" == "a3=1"
 }
 
+test "shrinking doesn't swap the first error for a fault in any core that flips the same bit" {
+  decoys = each([50][..], [0, 1, 2][..], [0, 1, 2, 3][..])
+    .map(core => { Fault.parse("core={core},op=mul,a0-63=0,b0-63=0,flip=12") })
+
+  cluster = Cluster(100, decoys + [Fault.parse("core=50,op=mul,a3=1,flip=12")])
+  diagnosis = diagnose(cluster, first_blame(cluster, Chain(1, 0, 100))) else panic("no test")
+  expect diagnosis.test.operations == [Operation { op: :multiply, a: 8, b: 0 }]
+  expect "{diagnosis.trigger}" == "a3=1"
+}
+
 // Its few triggering bits are low ones, so that faults overlap, and shrinking runs into others.
 fn crowded_fault(core: Size, flips: u64) -> Fault {
   var trigger = Trigger {}
@@ -94,16 +104,6 @@ test "a diagnosis describes just the faults that made the first error" (seed: u6
     expect diagnosis.trigger == trigger
     expect (diagnosis.test.operations.size == 2) == struck.any(fault => fault.after is not none)
   }
-}
-
-test "nor is it swapped for a fault that flips the same bit, on the suspect or its witnesses" {
-  decoys = each([50][..], [0, 1, 2][..], [0, 1, 2, 3][..])
-    .map(core => { Fault.parse("core={core},op=mul,a0-63=0,b0-63=0,flip=12") })
-
-  cluster = Cluster(100, decoys + [Fault.parse("core=50,op=mul,a3=1,flip=12")])
-  diagnosis = diagnose(cluster, first_blame(cluster, Chain(1, 0, 100))) else panic("no test")
-  expect diagnosis.test.operations == [Operation { op: :multiply, a: 8, b: 0 }]
-  expect "{diagnosis.trigger}" == "a3=1"
 }
 
 // The decoy flips the same bit on small operands, which shrinking heads for. It's in the suspect,

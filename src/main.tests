@@ -6,6 +6,8 @@ import ./trigger { Operand, Trigger }
 
 fn with_tool(scene: fn()) { scenarios.run(main, autostart: false, scene) }
 
+fn fault_options<T: Shown>(faults: [T]) -> Text { faults.map(fault => "-f {fault}").join(" ") }
+
 // People keep seeds and signatures, so these values must never change.
 test "a seed's operations are fixed" with scenarios {
   with_tool(() => {
@@ -21,7 +23,7 @@ test "a seed's operations are fixed" with scenarios {
 
 const small_scan = "scan --chains 40 --steps 500"
 
-test "healthy cores agree on the seed's fixed signature" with scenarios {
+test "a scan of healthy cores gives the seed's fixed signature" with scenarios {
   with_tool(() => {
     expect run_command("{small_scan} --cores 3") == CommandResult {
       stdout: "3 cores each ran 40 chains of 500 operations, from seed 1.\n"
@@ -30,10 +32,10 @@ test "healthy cores agree on the seed's fixed signature" with scenarios {
   })
 }
 
-const two_faults =
-  "--cores 5 -f core=3,op=mul,a3=1,b8-15=0,flip=12 " + "-f core=0,op=copy,after=div,flip=0-7"
+const two_faults = "--cores 5 "
+  + fault_options(["core=3,op=mul,a3=1,b8-15=0,flip=12", "core=0,op=copy,after=div,flip=0-7"])
 
-test "faulty cores are diagnosed, and the signature is still the healthy one" with scenarios {
+test "a scan diagnoses faulty cores, and its signature is still the healthy one" with scenarios {
   with_tool(() => {
     expect run_command("{small_scan} {two_faults}") == CommandResult {
       exit_code: 1,
@@ -66,7 +68,7 @@ test "faulty cores are diagnosed, and the signature is still the healthy one" wi
   })
 }
 
-test "a tie is reported, and blames nobody" with scenarios {
+test "a scan reports a tie, and blames nobody for it" with scenarios {
   with_tool(() => {
     expect run_command("{small_scan} --cores 2 -f core=1,op=mul,flip=0") == CommandResult {
       exit_code: 3,
@@ -78,12 +80,10 @@ test "a tie is reported, and blames nobody" with scenarios {
 }
 
 // Where both faults strike, the three cores give three signatures.
-const two_of_three =
-  "--cores 3 -f core=1,op=mul,a0-5=1,flip=0 -f core=2,op=add,a0-3=1,b0-3=0,flip=7"
-
 test "a scan with both a blame and a tie reports both, and exits with 1" with scenarios {
   with_tool(() => {
-    expect run_command("{small_scan} {two_of_three}") == CommandResult {
+    faults = fault_options(["core=1,op=mul,a0-5=1,flip=0", "core=2,op=add,a0-3=1,b0-3=0,flip=7"])
+    expect run_command("{small_scan} --cores 3 {faults}") == CommandResult {
       exit_code: 1,
       stdout: """
         3 cores each ran 40 chains of 500 operations, from seed 1.
@@ -147,7 +147,7 @@ test "bisecting isn't misled by a sum that's right for a while" with scenarios {
 // Bisecting four steps looks just after the pair, and goes on to a step that read a wrong register.
 test "if bisecting is misled, the core is still named, with no short test" with scenarios {
   with_tool(() => {
-    faults = canceling_pair.map(fault => "-f {fault}").join(" ")
+    faults = fault_options(canceling_pair)
     expect run_command("scan --cores 3 --seed 11 --chains 1 --steps 4 {faults}") == CommandResult {
       exit_code: 1,
       stdout: """
@@ -168,7 +168,7 @@ test "if bisecting is misled, the core is still named, with no short test" with 
 // Core 1's fault only joins in when b1 is set. It's clear in the short test, but not in the error.
 test "a trigger leaves out a bit that isn't true of the first error" with scenarios {
   with_tool(() => {
-    faults = "-f core=0,op=copyrev,flip=0 -f core=1,op=copyrev,a3=0,b1=1,b3=0,flip=0"
+    faults = fault_options(["core=0,op=copyrev,flip=0", "core=1,op=copyrev,a3=0,b1=1,b3=0,flip=0"])
     expect run_command("scan --cores 3 --seed 0 --chains 1 --steps 7 {faults}") == CommandResult {
       exit_code: 1,
       stdout: """
@@ -190,7 +190,7 @@ test "a trigger leaves out a bit that isn't true of the first error" with scenar
   })
 }
 
-test "the short tests fail again when they're replayed" with scenarios {
+test "replay fails a scan's short tests again, and also reports agreement and ties" with scenarios {
   with_tool(() => {
     expect run_command("replay {two_faults} div:0x0:0x0 copy:0x0:0x0")
       == CommandResult { exit_code: 1, stdout: "4 of 5 cores give 0x0.\nCore 0 gives 0xff.\n" }
@@ -227,8 +227,6 @@ test "an audit gives the step of the first tie, and blames nobody for it" with s
       }
   })
 }
-
-fn fault_options(faults: [Str]) -> Text { faults.map(fault => "-f {fault}").join(" ") }
 
 test "an audit names two faulty cores of three, from the steps before their ties" with scenarios {
   with_tool(() => {
@@ -273,7 +271,7 @@ test "an audit names two faulty cores of three, from the steps before their ties
   })
 }
 
-test "an audit stops at eight faults in a core, and counts the errors that are left"
+test "an audit lists at most eight faults of a core, and counts the errors that are left"
     with scenarios {
   with_tool(() => {
     faults = fault_options([
@@ -378,7 +376,7 @@ test "an audit stops at eight faults in a core, and counts the errors that are l
 
 test "an audit doesn't miss errors that are crafted to cancel out" with scenarios {
   with_tool(() => {
-    faults = canceling_pair.map(fault => "-f {fault}").join(" ")
+    faults = fault_options(canceling_pair)
     expect run_command("audit --seed 11 --chains 1 --steps 2 {faults}") == CommandResult {
       exit_code: 1,
       stdout: """
@@ -559,8 +557,10 @@ test "an audit diagnoses six faulty cores of eight, though three of them share a
 
 test "a scan stops at its first suspect, and doesn't name a later one" with scenarios {
   with_tool(() => {
-    faults =
-      "-f core=5,op=mul,a0-3=1,a8-11=0,b4=1,b9=0,flip=12 -f core=6,op=add,a0-5=1,a6-11=0,flip=3"
+    faults = fault_options([
+      "core=5,op=mul,a0-3=1,a8-11=0,b4=1,b9=0,flip=12",
+      "core=6,op=add,a0-5=1,a6-11=0,flip=3",
+    ])
     command = "scan --stop --chains 200 --steps 500 --threads 1 {faults}"
     expect run_command(command) == CommandResult {
       exit_code: 1,
@@ -586,7 +586,10 @@ test "a scan stops at its first suspect, and doesn't name a later one" with scen
 
 test "an audit finishes the chain that it stops in" with scenarios {
   with_tool(() => {
-    faults = "-f core=1,op=sub,a0-3=1,a8-10=0,flip=7 -f core=4,op=rotl,a60-63=1,a0-2=0,flip=0-1"
+    faults = fault_options([
+      "core=1,op=sub,a0-3=1,a8-10=0,flip=7",
+      "core=4,op=rotl,a60-63=1,a0-2=0,flip=0-1",
+    ])
     command = "audit --stop --seed 136 --chains 50 --steps 400 --threads 1 {faults}"
     expect run_command(command) == CommandResult {
       exit_code: 1,
@@ -624,7 +627,7 @@ test "an audit finishes the chain that it stops in" with scenarios {
   })
 }
 
-test "a scan that finds no suspect doesn't stop" with scenarios {
+test "a scan that finds no suspect doesn't stop early" with scenarios {
   with_tool(() => {
     expect run_command("scan --stop --cores 5 --seed 7 --chains 20 --steps 1000") == CommandResult {
       stdout: """
@@ -636,9 +639,9 @@ test "a scan that finds no suspect doesn't stop" with scenarios {
   })
 }
 
-test "a suspect in the last chain leaves none to mention" with scenarios {
+test "a run that stops in its last chain doesn't say that it stopped early" with scenarios {
   with_tool(() => {
-    faults = "-f core=2,op=div,a0-3=1,a20-23=0,b1=1,flip=40"
+    faults = fault_options(["core=2,op=div,a0-3=1,a20-23=0,b1=1,flip=40"])
     command = "audit --stop --chains 12 --steps 300 {faults}"
     expect run_command(command) == CommandResult {
       exit_code: 1,
@@ -663,9 +666,9 @@ test "a suspect in the last chain leaves none to mention" with scenarios {
   })
 }
 
-test "one chain that's left is mentioned in the singular" with scenarios {
+test "a run that stops with one chain left says so in the singular" with scenarios {
   with_tool(() => {
-    faults = "-f core=2,op=div,a0-3=1,a20-23=0,b1=1,flip=40"
+    faults = fault_options(["core=2,op=div,a0-3=1,a20-23=0,b1=1,flip=40"])
     command = "scan --stop --chains 13 --threads 1 --steps 300 {faults}"
     expect run_command(command) == CommandResult {
       exit_code: 1,
@@ -691,7 +694,7 @@ test "one chain that's left is mentioned in the singular" with scenarios {
 
 test "an audit goes on past a tie, and stops at a suspect" with scenarios {
   with_tool(() => {
-    faults = "-f core=0,op=xor,a0-2=1,flip=1 -f core=2,op=xor,a0-2=1,b0=1,flip=2"
+    faults = fault_options(["core=0,op=xor,a0-2=1,flip=1", "core=2,op=xor,a0-2=1,b0=1,flip=2"])
     command = "audit --stop --cores 3 --seed 5 --chains 100 --steps 60 --threads 1 {faults}"
     expect run_command(command) == CommandResult {
       exit_code: 1,
@@ -719,7 +722,7 @@ test "an audit goes on past a tie, and stops at a suspect" with scenarios {
 
 test "ties alone don't stop a scan" with scenarios {
   with_tool(() => {
-    faults = "-f core=1,op=div,a0-2=1,flip=5"
+    faults = fault_options(["core=1,op=div,a0-2=1,flip=5"])
     command = "scan --stop --cores 2 --chains 6 --steps 100 {faults}"
     expect run_command(command) == CommandResult {
       exit_code: 3,
@@ -732,9 +735,9 @@ test "ties alone don't stop a scan" with scenarios {
   })
 }
 
-test "a run that stops early never nears its limit" with scenarios {
+test "a scan stops at its first suspect, however many chains it may run" with scenarios {
   with_tool(() => {
-    faults = "-f core=7,op=copylo,a0-5=1,a6-11=0,b40=1,b44=0,flip=63"
+    faults = fault_options(["core=7,op=copylo,a0-5=1,a6-11=0,b40=1,b44=0,flip=63"])
     command = "scan --stop --chains 1000000000000 --steps 100 --threads 1 {faults}"
     expect run_command(command) == CommandResult {
       exit_code: 1,
@@ -1007,11 +1010,12 @@ test "a healthy core is only blamed with no warning if most cores share a wrong 
       ways = List.filled_by(2 + Sim.below(9), _ => sim.one_of([0, 0, 1, 1, 1, 2, 3]))
       var command = "{sim.one_of(["scan", "audit"])} --cores {ways.size} --chains 2 --steps 20"
       if Sim.below(2) == 0 { command.add(" --stop") }
+      var faults = List<Text>()
       for core, way in ways {
-        if way > 0 { command.add(" -f core={core},op=add,flip={way}") }
+        if way > 0 { faults.push("core={core},op=add,flip={way}") }
       }
 
-      lines = run_command(command).stdout.lines()
+      lines = run_command("{command} {fault_options(faults)}").stdout.lines()
       suspects = lines.filter_map(line => line.strip_prefix("Suspect: core ")?.to_int())
       has_warning = lines.any(line => line.starts_with("Warning: "))
       if suspects.any(core => ways[core] == 0) and not has_warning {
@@ -1277,7 +1281,7 @@ test "a trigger has a caution just when it isn't enough to set off a fault" with
       operation = Run(Core.healthy(), Chain(u64(seed), 0, 1)).step().0
       fault = "core=1,op={operation.op.mnemonic},flip=3"
       planted = triggers_true_of(operation)
-      faults = planted.map(trigger => "-f {fault},{trigger}").join(" ")
+      faults = fault_options(planted.map(trigger => "{fault},{trigger}"))
       command = "{sim.one_of(["scan", "audit"])} --seed {seed} --chains 1 --steps 1 {faults}"
       lines = run_command(command).stdout.lines()
 

@@ -30,7 +30,7 @@ test "more rounds take no more memory, in a run that looks for a suspect and onl
     == workload.chains
 }
 
-// Each of 256 parts used to keep its own evidence against every suspect.
+// Each part keeps its own evidence against every suspect, so a large cluster has to have few parts.
 test "more chains take no more memory when there are many suspects" {
   workload = Workload { seed: 1, chains: each(4, 256), steps: 2 }
   faults = List.filled_by(2000, core => {
