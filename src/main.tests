@@ -17,6 +17,8 @@ test "a wrong command line is refused" with scenarios {
       == refusal("there's no core 8: they go from 0 to 7")
     expect run_command("{command} -f core=0,op=mul")
       == refusal("--fault core=0,op=mul: it needs a core, an op and a bit to flip")
+    expect run_command("replay --cores 4 -f core=4,op=mul,flip=0 mul:8:0")
+      == refusal("there's no core 4: they go from 0 to 3")
     expect run_command("replay mul:8") == refusal("mul:8 isn't OP:A:B, as in mul:0x8:0")
     expect run_command("replay").exit_code == 2
     for option in [

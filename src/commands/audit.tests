@@ -198,3 +198,43 @@ test "an audit doesn't miss errors that are crafted to cancel out" with scenario
     }
   })
 }
+
+test "an audit prints the faults that --plant made up, and then finds them" with scenarios {
+  with_tool(() => {
+    command = "audit --plant 2 --seed 7 --chains 5 --steps 10000"
+    expect run_command(command) == CommandResult {
+      exit_code: 1,
+      stdout: """
+        Planted --fault core=2,op=copylo,a2=1,a10=1,a52=1,a25=0,a29-30=0,a42=0,b13=1,b17=1,b28=1,b46=1,b58=1,b27=0,b55=0,flip=47
+        Planted --fault core=5,op=copy,a32=1,a2=0,a44=0,b6=1,b39=1,b42=1,b17=0,b19=0,b48=0,b50=0,b53=0,b59=0,flip=32,after=mulh
+        8 cores each ran 5 chains of 10,000 operations, from seed 7.
+        Found 2 suspects. The cores that won the votes give signature 527aa0bb698cdf5d.
+
+        Suspect: core 2
+          outvoted     on 1 step
+
+        Fault 1 of core 2
+          struck       on 1 step
+          first error  chain 4, step 6099
+          operation    copylo
+          trigger      a2=1,a10=1,a52=1,a25=0,a29-30=0,a42=0,b13=1,b17=1,b28=1,b46=1,b58=1,b27=0,b55=0
+          wrong bits   47
+          short test   copylo:0x10000000000404:0x400400010022000
+          its result   0x400c00000000404, against 0x400400000000404 from 7 cores
+
+        Suspect: core 5
+          outvoted     on 1 step
+
+        Fault 1 of core 5
+          struck       on 1 step
+          first error  chain 0, step 2689
+          operation    copy, right after mulh
+          trigger      a32=1,a2=0,a44=0,b6=1,b39=1,b42=1,b17=0,b19=0,b48=0,b50=0,b53=0,b59=0
+          wrong bits   32
+          short test   mulh:0x0:0x0 copy:0x100000000:0x48000000040
+          its result   0x0, against 0x100000000 from 7 cores
+
+        """,
+    }
+  })
+}

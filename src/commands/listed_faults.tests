@@ -315,3 +315,150 @@ test "an audit lists at most eight faults of a core, and counts the errors that 
     }
   })
 }
+
+test "of ten faults in one op, an audit lists the first eight to strike alone" with scenarios {
+  with_tool(() => {
+    faults = fault_options([
+      "core=2,op=xor,a0=1,b1=1,flip=0",
+      "core=2,op=xor,a5=1,b7=1,flip=7",
+      "core=2,op=xor,a10=1,b13=1,flip=14",
+      "core=2,op=xor,a15=1,b19=1,flip=21",
+      "core=2,op=xor,a20=1,b25=1,flip=28",
+      "core=2,op=xor,a25=1,b31=1,flip=35",
+      "core=2,op=xor,a30=1,b37=1,flip=42",
+      "core=2,op=xor,a35=1,b43=1,flip=49",
+      "core=2,op=xor,a40=1,b49=1,flip=56",
+      "core=2,op=xor,a45=1,b55=1,flip=63",
+    ])
+
+    command = "audit --cores 4 --seed 3 --chains 70 --steps 400 --threads 3 {faults}"
+    expect run_command(command) == CommandResult {
+      exit_code: 1,
+      stdout: """
+        4 cores each ran 70 chains of 400 operations, from seed 3.
+        Found 1 suspect. The cores that won the votes give signature a0f5b489a5cb5e07.
+
+        Suspect: core 2
+          outvoted     on 1,962 steps
+          unexplained  948 steps
+
+        Fault 1 of core 2
+          struck       on 495 steps
+          first error  chain 0, step 17
+          operation    xor
+          trigger      a0=1,b1=1
+          wrong bits   0
+          short test   xor:0x1:0x2
+          its result   0x2, against 0x3 from 3 cores
+
+        Fault 2 of core 2
+          struck       on 550 steps
+          first error  chain 0, step 71
+          operation    xor
+          trigger      a30=1,b37=1
+          wrong bits   42
+          short test   xor:0x40000000:0x2000000000
+          its result   0x42040000000, against 0x2040000000 from 3 cores
+
+        Fault 3 of core 2
+          struck       on 566 steps
+          first error  chain 0, step 68
+          operation    xor
+          trigger      a15=1,b19=1
+          wrong bits   21
+          short test   xor:0x8000:0x80000
+          its result   0x288000, against 0x88000 from 3 cores
+
+        Fault 4 of core 2
+          struck       on 490 steps
+          first error  chain 0, step 4
+          operation    xor
+          trigger      a45=1,b55=1
+          wrong bits   63
+          short test   xor:0x200000000000:0x80000000000000
+          its result   0x8080200000000000, against 0x80200000000000 from 3 cores
+
+        Fault 5 of core 2
+          struck       on 547 steps
+          first error  chain 0, step 82
+          operation    xor
+          trigger      a5=1,b7=1
+          wrong bits   7
+          short test   xor:0x20:0x80
+          its result   0x20, against 0xa0 from 3 cores
+
+        Fault 6 of core 2
+          struck       on 469 steps
+          first error  chain 0, step 17
+          operation    xor
+          trigger      a40=1,b49=1
+          wrong bits   56
+          short test   xor:0x10000000000:0x2000000000000
+          its result   0x102010000000000, against 0x2010000000000 from 3 cores
+
+        Fault 7 of core 2
+          struck       on 526 steps
+          first error  chain 0, step 17
+          operation    xor
+          trigger      a25=1,b31=1
+          wrong bits   35
+          short test   xor:0x2000000:0x80000000
+          its result   0x882000000, against 0x82000000 from 3 cores
+
+        Fault 8 of core 2
+          struck       on 488 steps
+          first error  chain 0, step 17
+          operation    xor
+          trigger      a35=1,b43=1
+          wrong bits   49
+          short test   xor:0x800000000:0x80000000000
+          its result   0x2080800000000, against 0x80800000000 from 3 cores
+
+        """,
+    }
+  })
+}
+
+// It's kept as the evidence for that limit in README.md.
+test "a known gap: with faults that share a bit, errors stay unexplained though few are listed"
+    with scenarios {
+  with_tool(() => {
+    faults = fault_options([
+      "core=1,op=add,a1=0,flip=0",
+      "core=1,op=add,b2=0,flip=2",
+      "core=1,op=add,b0=0,flip=0,flip=2",
+    ])
+
+    command = "audit --cores 3 --seed 8010 --chains 1 --steps 100 {faults}"
+    expect run_command(command) == CommandResult {
+      exit_code: 1,
+      stdout: """
+        3 cores each ran 1 chain of 100 operations, from seed 8010.
+        Found 1 suspect. The cores that won the votes give signature 55b7bd96208a80bb.
+
+        Suspect: core 1
+          outvoted     on 9 steps
+          unexplained  4 steps
+
+        Fault 1 of core 1
+          struck       on 7 steps
+          first error  chain 0, step 8
+          operation    add
+          trigger      a1=0
+          wrong bits   0
+          short test   add:0x0:0x5
+          its result   0x4, against 0x5 from 2 cores
+
+        Fault 2 of core 1
+          struck       on 5 steps
+          first error  chain 0, step 9
+          operation    add
+          trigger      b2=0
+          wrong bits   2
+          short test   add:0x2:0x1
+          its result   0x7, against 0x3 from 2 cores
+
+        """,
+    }
+  })
+}

@@ -208,6 +208,40 @@ test "an audit goes on past a tie, and stops at a suspect" with scenarios {
   })
 }
 
+test "an audit on three threads stops at a suspect, after ties have cut most chains short"
+    with scenarios {
+  with_tool(() => {
+    faults = fault_options([
+      "core=0,op=sub,a0=1,a9=1,a20=0,a33=1,b4=1,b41=0,flip=1",
+      "core=2,op=sub,a0=1,a9=1,a20=0,a33=1,b4=1,b41=0,flip=2",
+      "core=1,op=or,a1=1,a12=0,a23=1,a34=0,a45=1,b2=1,b13=0,b24=1,b35=0,b46=1,flip=9",
+    ])
+
+    command = "audit --stop --cores 3 --seed 6 --chains 500 --steps 3000 --threads 3 {faults}"
+    expect run_command(command) == CommandResult {
+      exit_code: 1,
+      stdout: """
+        3 cores each ran 31 chains of 3,000 operations, from seed 6.
+        The cores disagreed with no winner on 29 chains, first on chain 0, step 491. Nobody is blamed for that.
+        Stopped early, with 469 chains not run.
+
+        Suspect: core 1
+          outvoted     on 1 step
+
+        Fault 1 of core 1
+          struck       on 1 step
+          first error  chain 30, step 54
+          operation    or
+          trigger      a1=1,a23=1,a45=1,a12=0,a34=0,b2=1,b24=1,b46=1,b13=0,b35=0
+          wrong bits   9
+          short test   or:0x200000800002:0x400001000004
+          its result   0x600001800206, against 0x600001800006 from 2 cores
+
+        """,
+    }
+  })
+}
+
 test "an audit stops in a long chain that a tie cuts short" with scenarios {
   with_tool(() => {
     faults = fault_options([
