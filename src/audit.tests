@@ -3,12 +3,11 @@ import tasks
 import ./chain { Chain }
 import ./core { Core, Run }
 import ./fault { Fault }
-import ./helpers { cluster_with }
+import ./helpers { cluster_with, draw_after, draw_trigger, fault_on, strikers_by_step }
 import ./lockstep { Place }
-import ./ops { Op, Operation }
+import ./ops { Op }
 import ./plain_audit { expect_plain_audit }
 import ./sightings { Sightings }
-import ./trigger { Operand, Pattern, Trigger }
 
 fn listed_faults(found: Audit, core: CoreId) -> List<Text> {
   found.findings[core].map(finding => "{finding.fault}")
@@ -42,12 +41,8 @@ test "an audit that stops early still leaves out a fault that was others strikin
 fn lone_strikers(faults: [Fault], workload: Workload) -> List<Fault> {
   var strikers = List<Fault>()
   for number in 0..workload.chains {
-    var run = Run(Core.healthy(), workload.chain(number)), previous: Op? = none
-    for _ in 0..workload.steps {
-      Operation { op, a, b } = run.step().0
-      struck = faults.filter(fault => fault.op == op and fault.damage(previous, a, b) != 0)
+    for struck in strikers_by_step(faults, workload.chain(number)) {
       if struck is [fault] { strikers.push_unique(fault) }
-      previous = op
     }
   }
 
@@ -57,13 +52,9 @@ fn lone_strikers(faults: [Fault], workload: Workload) -> List<Fault> {
 // Each flips some of its own five bits. The triggers are short, so they mostly strike together.
 fn faults_with_own_bits(core: CoreId, count: Size) -> List<Fault> {
   List.filled_by(count, at => {
-    var trigger = Trigger {}
-    for _ in 0..1 + Sim.below(3) {
-      trigger.add(sim.one_of(Operand.all), u64(1) << Sim.below(64), Sim.below(2) == 0)
-    }
-
+    trigger = draw_trigger(1 + Sim.below(3), low_bits: 64, set_one_in: 2)
     op: Op = if Sim.below(8) == 0 { :bit_xor } else { :add }
-    after: Op? = if Sim.below(8) == 0 { sim.one_of(Op.all) } else { none }
+    after = draw_after(one_in: 8)
     Fault { core, op, trigger, flips: u64(1 + Sim.below(31)) << (5 * at), after }
   })
 }
@@ -89,10 +80,7 @@ fn fault_further_on(edit run: Run, chain: Chain) -> Fault {
 
   // Once b has fresh bits, no other step has the same operands.
   while chain.step(run.position).constant != chain.step(run.position).salt { _ = run.step() }
-  Operation { op, a, b } = run.step().0
-  mask = u64.max_value()
-  trigger = Trigger { a: Pattern { mask, values: a }, b: Pattern { mask, values: b } }
-  Fault { core: 0, op, trigger, flips: 1 }
+  fault_on(run.step().0, core: 0, flips: 1)
 }
 
 // Ties end the chains up to the one with the error. Those after it would take centuries.
@@ -118,12 +106,8 @@ test "an audit that stops early is as quick as the chains that it ran, on any th
 
 // The ops, triggers and flips are so few that faults overlap, and twins and ties come up.
 fn overlapping_fault(core: CoreId) -> Fault {
-  var trigger = Trigger {}
-  for _ in 0..Sim.below(4) {
-    trigger.add(sim.one_of(Operand.all), u64(1) << Sim.below(3), Sim.below(2) == 0)
-  }
-
-  after: Op? = if Sim.below(4) == 0 { sim.one_of(Op.all) } else { none }
+  trigger = draw_trigger(Sim.below(4), low_bits: 3, set_one_in: 2)
+  after = draw_after(one_in: 4)
   flips = u64(1 + Sim.below(3)) << Sim.below(5)
   Fault { core, op: sim.one_of([Op.add, :bit_xor]), trigger, flips, after }
 }

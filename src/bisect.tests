@@ -1,18 +1,7 @@
 import ./blame { compare }
 import ./chain { Chain }
-import ./helpers { cluster_with }
+import ./helpers { cluster_with, wrong_steps }
 import ./ops { Op }
-
-// The plain version checks each result against the right one.
-fn first_wrong_result(cluster: Cluster, chain: Chain) -> Count? {
-  var run = Run(cluster.core(1), chain)
-  for position in 0..chain.length {
-    (operation, answer) = run.step()
-    if answer != operation.op.compute(operation.a, operation.b) { return position }
-  }
-
-  none
-}
 
 fn bisected(cluster: Cluster, chain: Chain) -> Count? {
   compare(cluster, chain).blames.first().map(blame => first_wrong_step(cluster, blame))
@@ -21,7 +10,7 @@ fn bisected(cluster: Cluster, chain: Chain) -> Count? {
 test "bisecting finds the first wrong result" (seed: u64, length: u8, op: Op) {
   cluster = cluster_with(3, ["core=1,op={op.mnemonic},b5=1,flip=63"])
   chain = Chain(seed, 0, length)
-  expect bisected(cluster, chain) == first_wrong_result(cluster, chain)
+  expect bisected(cluster, chain) == wrong_steps(cluster.core(1), chain).first()
 }
 
 test "the first wrong step may be a chain's first step or its last" {

@@ -1,17 +1,6 @@
 import ./cluster { Cluster }
 import ./core { Core, Run }
-import ./helpers { canceling_pair, cluster_with }
-import ./ops { Operation }
-import ./trigger { Pattern, Trigger }
-
-fn fault_on(operation: Operation, core: Size, flips: u64) -> Fault {
-  trigger = Trigger {
-    a: Pattern { mask: u64.max_value(), values: operation.a },
-    b: Pattern { mask: u64.max_value(), values: operation.b },
-  }
-
-  Fault { core, op: operation.op, trigger, flips }
-}
+import ./helpers { canceling_pair, cluster_with, fault_on, wrong_steps }
 
 test "one wrong bit at any step changes the signature, though later steps read it" (seed: u64) {
   chain = Chain(seed, 0, 40)
@@ -31,16 +20,6 @@ const canceling_fault =
     + "a51=0,a59=0,a63=0,flip=2,flip=5-8,flip=10-11,flip=15,flip=17,flip=19-20,flip=22-23,"
     + "flip=29,flip=32,flip=36,flip=38-39,flip=41,flip=43,flip=45-47,flip=49,flip=55-58,"
     + "flip=60"
-
-fn wrong_steps(core: Core, chain: Chain) -> List<Count> {
-  var run = Run(core, chain), positions = List<Count>()
-  for position in 0..chain.length {
-    (operation, answer) = run.step()
-    if answer != operation.op.compute(operation.a, operation.b) { positions.push(position) }
-  }
-
-  positions
-}
 
 test "a wrong result isn't canceled out by the later ones that read it" {
   cluster = cluster_with(2, [canceling_fault])

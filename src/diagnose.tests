@@ -1,7 +1,7 @@
 import sim
 import ./blame { compare }
 import ./chain { Chain }
-import ./helpers { cluster_with }
+import ./helpers { cluster_with, draw_after, draw_trigger, strikers_by_step }
 import ./ops { Op }
 import ./trigger { Operand }
 
@@ -57,26 +57,8 @@ test "shrinking doesn't swap the first error for a fault in any core that flips 
 
 // Its few triggering bits are low ones, so that faults overlap, and shrinking runs into others.
 fn crowded_fault(core: Size, flips: u64) -> Fault {
-  var trigger = Trigger {}
-  for _ in 0..1 + Sim.below(5) {
-    trigger.add(sim.one_of(Operand.all), u64(1) << Sim.below(4), Sim.below(3) == 0)
-  }
-
-  after: Op? = if Sim.below(4) == 0 { sim.one_of(Op.all) } else { none }
-  Fault { core, op: :add, trigger, flips, after }
-}
-
-// Those of the faults that strike in the first step where any does.
-fn first_to_strike(faults: [Fault], chain: Chain) -> List<Fault> {
-  var run = Run(Core.healthy(), chain), previous: Op? = none
-  for _ in 0..chain.length {
-    Operation { op, a, b } = run.step().0
-    struck = faults.filter(fault => fault.op == op and fault.damage(previous, a, b) != 0)
-    if not struck.is_empty() { return struck }
-    previous = op
-  }
-
-  []
+  trigger = draw_trigger(1 + Sim.below(5), low_bits: 4, set_one_in: 3)
+  Fault { core, op: :add, trigger, flips, after: draw_after(one_in: 4) }
 }
 
 // Each fault flips a bit of its own. Cores 0 to 2 share one, and are witnesses if it doesn't
@@ -91,7 +73,8 @@ test "a diagnosis describes just the faults that made the first error" (seed: u6
     diagnosis = diagnose(cluster, blame) else panic("no test")
 
     var flips: u64 = 0, trigger = Trigger {}
-    struck = first_to_strike(own, chain)
+    struck = strikers_by_step(own, chain).first_where(faults => not faults.is_empty())
+      else panic("a fault should strike")
     for fault in struck {
       flips |= fault.flips
       for (operand, pattern) in [(Operand.a, fault.trigger.a), (Operand.b, fault.trigger.b)] {
