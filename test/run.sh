@@ -2,21 +2,7 @@
 # Tests the output and exit codes of the built program, $PROGRAM. It runs in an empty folder.
 set -eu
 
-# Runs the program, saves what it prints in the file out, and checks its exit code.
-expect_exit() {
-  expected_code=$1
-  shift
-  code=0
-  "$PROGRAM" "$@" > out 2>&1 || code=$?
-  if [ "$code" != "$expected_code" ]; then
-    echo "$*: expected exit code $expected_code, but got $code: $(cat out)"
-    exit 1
-  fi
-}
-
-expect_text() {
-  grep -qF -- "$1" out || { echo "expected '$1', but got: $(cat out)"; exit 1; }
-}
+. "$(dirname "$0")/helpers.sh"
 
 field() { sed -n "s/^  $1  *//p" out; }
 
@@ -26,40 +12,27 @@ expect_text usage
 expect_exit 0 list --steps 5000
 expect_text 80b09650de47e125
 
-# Tests in Stet run on one thread and one lane at a time, so only these show that real threads and
-# vectors give the same report. Its arguments are the exit code and the scan's options.
-expect_same_on_any_threads() {
-  scan_code=$1
-  shift
-  expect_exit "$scan_code" scan "$@"
-  mv out expected
-  for threads in 1 2 3; do
-    expect_exit "$scan_code" scan "$@" --threads $threads
-    diff expected out
-  done
-}
-
 # The default workload is 100 million operations for each core.
-expect_same_on_any_threads 1 \
+expect_same_on_any_threads 1 scan \
   -f core=5,op=mul,a0-7=1,b8-15=0,flip=12 -f core=2,op=copy,a50-63=1,flip=3,after=div
 expect_text 'signature e4ad9e4261eeb4c1'
 
 # These faults are rare, so blames and ties are scattered over the threads' shares.
 rare="--chains 5003 --steps 600 -f core=1,op=mul,a0=1,a2=0,a4=1,a6=0,a8=1,b1=0,b3=1,b5=0,flip=0"
 also_rare="-f core=2,op=add,a1=1,a3=0,a5=1,a7=0,a9=1,b0=0,b2=1,b4=0,b6=1,flip=7"
-expect_same_on_any_threads 1 --cores 3 $rare $also_rare
+expect_same_on_any_threads 1 scan --cores 3 $rare $also_rare
 expect_text 'no winner on 26 chains, first on chain 397.'
 expect_text 'Suspect: core 1'
 expect_text 'Suspect: core 2'
 
-expect_same_on_any_threads 3 --cores 2 $rare
+expect_same_on_any_threads 3 scan --cores 2 $rare
 expect_text 'no winner on 476 chains, first on chain 1.'
 
 # Many banks and suspects, whose witnesses have faults of their own.
-expect_same_on_any_threads 1 --cores 300 --plant 280 --seed 9 --chains 301 --steps 1000
+expect_same_on_any_threads 1 scan --cores 300 --plant 280 --seed 9 --chains 301 --steps 1000
 
 # Fewer chains than threads.
-expect_same_on_any_threads 0 --chains 2 --steps 1000
+expect_same_on_any_threads 0 scan --chains 2 --steps 1000
 
 # For each random fault, the finder has to name the planted core, op and bits, and its short test
 # has to fail again on that core.
