@@ -11,10 +11,10 @@ import ./cluster { Cluster }
 import ./fault { CoreId }
 import ./finding { Finding, explain }
 import ./lockstep { Error }
-import ./scan { ThreadCount }
+import ./sharing { ThreadCount }
 import ./survey { KnownFaults, Record, Survey, faults_for, survey, suspects_have_erred }
-import ./tally { Workload }
 import ./voted { ends_audit }
+import ./workload { Workload }
 
 const max_faults_per_core = 8
 

@@ -14,16 +14,16 @@ import ./ops { Operation }
 import ./planting { random_faults }
 import ./report
 import ./scan { scan }
-import ./tally { Workload }
 import ./vote { vote }
 import ./warning { needs_warning }
+import ./workload { Workload }
 
 // Finds a simulated core that quietly miscalculates.
 // A FAULT is like core=5,op=mul,a3=1,b8-15=0,flip=12, and may have after=OP too.
 // The ops are add sub mul mulh div and or xor rotl copy copylo copyrev.
 type Command =
-  | scan(ScanOptions)   // compare the cores, and name any that are outvoted
-  | audit(ScanOptions)  // vote on every step, and list each suspect's faults
+  | scan(RunOptions)   // compare the cores, and name any that are outvoted
+  | audit(RunOptions)  // vote on every step, and list each suspect's faults
   // run a short test, such as mul:0x8:0x0, on every core
   | replay(operations: TestWords, ReplayOptions)
   | list(ListOptions)  // print a chain's operations, with a healthy core's results
@@ -31,7 +31,7 @@ type Command =
 type Positive = Int where it >= 1
 type CoreCount = Int where 2 <= it <= 1 << 32
 
-data ScanOptions {
+data RunOptions {
   cores: CoreCount = 8,       // how many cores to simulate
   faults: List<Text>,         // plant this fault
   plant: Count = 0,           // plant a random fault in this many cores
@@ -56,7 +56,7 @@ data ListOptions {
 }
 
 Command is cli.Cli
-ScanOptions is cli.Cli { faults as "-f --fault FAULT" }
+RunOptions is cli.Cli { faults as "-f --fault FAULT" }
 ReplayOptions is cli.Cli { faults as "-f --fault FAULT" }
 
 const usage_exit_code: u8 = 2
@@ -85,12 +85,12 @@ fn make_cluster(size: CoreCount, faults: [Fault]) -> Cluster {
   }
 }
 
-spec fn ScanOptions.workload(self) -> Workload {
+spec fn RunOptions.workload(self) -> Workload {
   Workload { seed: @seed, chains: @chains, steps: @steps, stops_early: @stop }
 }
 
 // Plants the faults, says which were made up, and limits the threads.
-fn set_up(options: ScanOptions) -> (Cluster, Workload) {
+fn set_up(options: RunOptions) -> (Cluster, Workload) {
   claim if succeeds {
     result.0.size == options.cores and result.1 == options.workload()
   }
@@ -100,7 +100,7 @@ fn set_up(options: ScanOptions) -> (Cluster, Workload) {
   for fault in planted { Console.print("Planted --fault {fault}") }
   if options.threads is some(threads) { cores.at_most(threads) }
 
-  ScanOptions { seed, chains, steps, stop, .. } = options
+  RunOptions { seed, chains, steps, stop, .. } = options
   (cluster, Workload { seed, chains, steps, stops_early: stop })
 }
 
@@ -122,7 +122,7 @@ fn print_summary(
   }
 }
 
-fn run_scan(options: ScanOptions) -> u8 {
+fn run_scan(options: RunOptions) -> u8 {
   // Each suspect that's reported is the tally's, and comes with its own diagnosis.
   claim before report.suspect_lines(suspect, diagnosis) {
     any scan(cluster, _, _) returned tally {
@@ -159,7 +159,7 @@ fn run_scan(options: ScanOptions) -> u8 {
   exit_code(not suspects.is_empty(), tally.splits is not none)
 }
 
-fn run_audit(options: ScanOptions) -> u8 {
+fn run_audit(options: RunOptions) -> u8 {
   // Each suspect that's reported is the audit's, and comes with its own record and findings.
   claim before report.audit_suspect_lines(core, record, own) {
     any audit(_, _, _) returned found {

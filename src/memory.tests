@@ -7,9 +7,9 @@ import ./cluster { Cluster }
 import ./diagnose { diagnose }
 import ./fault { Fault }
 import ./helpers { cluster_with }
-import ./scan { scan }
-import ./tally { Workload }
 import ./ops { Op }
+import ./scan { scan }
+import ./workload { Workload }
 
 fn kilobytes(count: Int) -> tasks.Limits { tasks.Limits { memory: count * 1024 } }
 

@@ -10,7 +10,7 @@ import ./lockstep { Error, Place }
 import ./ops { Op }
 import ./sightings { Sightings }
 import ./signature { Signature, fold }
-import ./tally { Workload }
+import ./workload { Workload }
 
 data PlainVotes { errors: List<Error> = [], splits: List<Place> = [], signature: u64 = 0 }
 

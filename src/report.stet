@@ -8,10 +8,11 @@ import ./ops { Operation }
 import ./sightings { Sightings }
 import ./signature { Signature }
 import ./survey { Record, Survey }
-import ./tally { Suspect, Tally, Workload }
+import ./tally { Suspect, Tally }
 import ./trial { FailingTest }
 import ./trigger { Trigger, bit_ranges }
 import ./vote { Verdict }
+import ./workload { Workload }
 
 fn word(value: u64) -> Text { value.hex(16) }
 

@@ -5,20 +5,20 @@ import ./chain { Chain, Count }
 import ./cluster { Cluster }
 import ./fault { CoreId }
 import ./model { healthy_signature }
-import ./tally { Tally, Workload, suspects_have_lost }
+import ./sharing { ThreadCount, part_start, round_size }
+import ./tally { Tally, ends_scan, has_no_loser, suspects_have_lost, winner_in }
 import ./vote { votes_for }
-
-pub type ThreadCount = Int where 1 <= it <= 256
+import ./workload { Workload }
 
 // `threads` only affects how the work is cut up. The tally is the same for any number.
 pub fn scan(cluster: Cluster, workload: Workload, threads: ThreadCount) -> Tally {
   claim result.covers(cluster, workload, 0, result.chains)
-  claim result.stretch.ends_scan(workload, workload.chains)
+  claim ends_scan(result.stretch, workload, workload.chains)
 
   count = part_count(cluster.size, threads)
   var tally = Tally.of(cluster, workload, 0, 0)
   while tally.chains < workload.chains {
-    invariant not workload.stops_early or tally.stretch.has_no_loser()
+    invariant not workload.stops_early or has_no_loser(tally.stretch)
 
     first = tally.chains
     size = round_size(workload, first, threads)
@@ -29,7 +29,7 @@ pub fn scan(cluster: Cluster, workload: Workload, threads: ThreadCount) -> Tally
 
     for done, part in parts {
       invariant tally.covers(cluster, workload, 0, first + part_start(size, count, done))
-      invariant not workload.stops_early or tally.stretch.has_no_loser()
+      invariant not workload.stops_early or has_no_loser(tally.stretch)
 
       tally.append(part)
       if tally.stops(workload) { return tally }
@@ -39,16 +39,6 @@ pub fn scan(cluster: Cluster, workload: Workload, threads: ThreadCount) -> Tally
   tally
 }
 
-// How many chains to share out next. Threads can't be called back once one of them finds a suspect,
-// so a run that may stop goes in rounds. Each adds about an eighth to the chains that are done, so
-// there are few rounds and little of the last is wasted. Every thread gets as many chains.
-pub fn round_size(workload: Workload, done: Count, threads: ThreadCount) -> Count {
-  require done < workload.chains
-
-  left = workload.chains - done
-  if workload.stops_early { min(left, (done / 8 + 1).round_up(threads)) } else { left }
-}
-
 // Many parts keep every thread busy to the end. But each part's tally is kept until then, and may
 // name nearly every core, so a large cluster gets only a few parts for each thread.
 fn part_count(core_count: Size, threads: ThreadCount) -> Int {
@@ -56,13 +46,6 @@ fn part_count(core_count: Size, threads: ThreadCount) -> Int {
   claim result <= 4 * threads or result * core_count <= 16_384
 
   max(4 * threads, 16_384 / max(core_count, 64))
-}
-
-// The first parts each take one of the chains that are left over.
-pub fn part_start(chains: Count, count: Int, part: Count) -> Count {
-  require 0 < count, part <= count
-
-  chains / count * part + min(part, chains % count)
 }
 
 // While most cores are right on every chain, the suspects are just the cores that were ever wrong,
@@ -83,7 +66,7 @@ pub proof fn right_majorities_decide(cluster: Cluster, workload: Workload, tally
       % pow2(64)
 
   prove every number in 0..workload.chains {
-    tally.stretch.job.winner(number) == healthy_signature(workload.chain(number))
+    winner_in(tally.stretch.job, number) == healthy_signature(workload.chain(number))
   } by {
     right_majority_wins(cluster, workload.chain(number))
   }

@@ -6,13 +6,13 @@ import ./fault { CoreId, Fault }
 import ./finding { explain, fits, is_explained }
 import ./lockstep { Error, Lockstep, Place }
 import ./narrowest { Narrowest }
-import ./scan { ThreadCount, part_start, round_size }
+import ./sharing { ThreadCount, part_start, round_size }
 import ./sightings { Sightings }
-import ./tally { Job, Stretch, Workload }
 import ./voted {
   chain_errors, chain_sum, ends_audit, errors_come_from_chains, errors_at, errors_in, errors_stand,
   has_no_error, next_chain_joins, split_ends_chain, splits_in, stretches_join, sum_in,
 }
+import ./workload { Job, Stretch, Workload }
 
 // The faults that have been found so far in each core.
 pub type KnownFaults = Map<CoreId, List<Fault>>

@@ -6,38 +6,13 @@ import ./chain { Chain, Count }
 import ./cluster { Cluster }
 import ./fault { CoreId }
 import ./signature { Signature }
-
-pub data Workload {
-  seed: u64,
-  chains: Count,
-  steps: Count,
-  // The run ends with the first chain in which a core is outvoted, so `chains` is only a limit.
-  stops_early: Bool = false,
-}
-
-pub fn Workload.chain(self, number: Count) -> Chain { Chain(@seed, number, @steps) }
-
-// The workload that asks for just that many chains, and runs them all.
-pub fn Workload.cut_to(self, chains: Count) -> Workload {
-  Workload { seed: @seed, chains, steps: @steps }
-}
+import ./workload { Job, Stretch, Workload }
 
 // A core that was outvoted. Only the evidence from the first such chain is kept.
 pub data Suspect { first: Blame, chains_lost: Count }
 
 // The chains on which no signature won.
 pub data Splits { first_chain: Count, count: Count }
-
-// These two only say what a tally is about, for its claims. They leave out how many chains were
-// asked for, since that changes no vote.
-pub data Job { cluster: Cluster, seed: u64, steps: Count }
-pub data Stretch { job: Job, start: Count, end: Count }
-
-pub spec fn Job.of(cluster: Cluster, workload: Workload) -> Job {
-  Job { cluster, seed: workload.seed, steps: workload.steps }
-}
-
-pub spec fn Job.chain(self, number: Count) -> Chain { Chain(@seed, number, @steps) }
 
 // What a stretch of chains showed. Its size doesn't depend on how many there were.
 pub type Tally {
@@ -49,9 +24,9 @@ pub type Tally {
   pub readonly stretch: ProofOnly<Stretch>,
 }
   claim @chains == @stretch.end - @stretch.start
-  claim @signature == @stretch.winning_sum() % pow2(64)
-  claim @stretch.has_splits(@splits)
-  claim every id: CoreId { @stretch.has_suspect(id, @suspects.get(id)) }
+  claim @signature == winning_sum(@stretch) % pow2(64)
+  claim has_splits(@stretch, @splits)
+  claim every id: CoreId { has_suspect(@stretch, id, @suspects.get(id)) }
 
 pub spec fn Tally.covers(
   self,
@@ -63,61 +38,64 @@ pub spec fn Tally.covers(
   identical(@stretch, Stretch { job: Job.of(cluster, workload), start, end })
 }
 
-pub spec fn Job.winner(self, number: Count) -> Signature? { winner_on(@cluster, @chain(number)) }
-
-pub spec fn Job.loses(self, id: CoreId, number: Count) -> Bool {
-  is_outvoted(@cluster, @chain(number), id)
+pub spec fn winner_in(job: Job, number: Count) -> Signature? {
+  winner_on(job.cluster, job.chain(number))
 }
 
-pub spec fn Job.has_loser(self, number: Count) -> Bool {
-  any id: CoreId { @loses(id, number) }
+pub spec fn loses(job: Job, id: CoreId, number: Count) -> Bool {
+  is_outvoted(job.cluster, job.chain(number), id)
 }
 
-pub spec fn Stretch.has_no_loser(self) -> Bool {
-  every number in @start..@end { not @job.has_loser(number) }
+spec fn has_loser(job: Job, number: Count) -> Bool {
+  any id: CoreId { loses(job, id, number) }
+}
+
+pub spec fn has_no_loser(stretch: Stretch) -> Bool {
+  every number in stretch.start..stretch.end { not has_loser(stretch.job, number) }
 }
 
 // It reaches the limit, unless the run stops early. It then ends with the first chain that any core
 // lost, if there is one before the limit.
-pub spec fn Stretch.ends_scan(self, workload: Workload, limit: Count) -> Bool {
-  if not workload.stops_early { return @end == limit }
-  (@end == limit or (@start < @end < limit and @job.has_loser(@end - 1)))
-    and every number in @start..@end - 1 { not @job.has_loser(number) }
+pub spec fn ends_scan(stretch: Stretch, workload: Workload, limit: Count) -> Bool {
+  Stretch { job, start, end } = stretch
+  if not workload.stops_early { return end == limit }
+  (end == limit or (start < end < limit and has_loser(job, end - 1)))
+    and every number in start..end - 1 { not has_loser(job, number) }
 }
 
-pub spec fn Stretch.winning_sum(self) -> Int {
-  Stretch { job, start, end } = self
-  range_list(start, end).sum(number => job.winner(number)?.sum else 0)
+spec fn winning_sum(stretch: Stretch) -> Int {
+  Stretch { job, start, end } = stretch
+  range_list(start, end).sum(number => winner_in(job, number)?.sum else 0)
 }
 
 // Splits are reported just when there were some, with the first of them and their number.
-pub spec fn Stretch.has_splits(self, reported: Splits?) -> Bool {
-  Stretch { job, start, end } = self
-  splits = reported else return every number in start..end { job.winner(number) is not none }
+spec fn has_splits(stretch: Stretch, reported: Splits?) -> Bool {
+  Stretch { job, start, end } = stretch
+  splits = reported else return every number in start..end { winner_in(job, number) is not none }
   start <= splits.first_chain < end
-    and job.winner(splits.first_chain) is none
-    and (every number in start..splits.first_chain { job.winner(number) is not none })
-    and splits.count == range_list(start, end).count(number => job.winner(number) is none)
+    and winner_in(job, splits.first_chain) is none
+    and (every number in start..splits.first_chain { winner_in(job, number) is not none })
+    and splits.count == range_list(start, end).count(number => winner_in(job, number) is none)
 }
 
 // A core is reported just when it lost a vote, with the first that it lost and their number.
-pub spec fn Stretch.has_suspect(self, id: CoreId, reported: Suspect?) -> Bool {
-  Stretch { job, start, end } = self
-  suspect = reported else return every number in start..end { not job.loses(id, number) }
+spec fn has_suspect(stretch: Stretch, id: CoreId, reported: Suspect?) -> Bool {
+  Stretch { job, start, end } = stretch
+  suspect = reported else return every number in start..end { not loses(job, id, number) }
   blame = suspect.first
   blame.suspect == id
     and blame.holds_in(job.cluster)
     and start <= blame.chain.number < end
     and blame.chain == job.chain(blame.chain.number)
-    and (every number in start..blame.chain.number { not job.loses(id, number) })
-    and suspect.chains_lost == range_list(start, end).count(number => job.loses(id, number))
+    and (every number in start..blame.chain.number { not loses(job, id, number) })
+    and suspect.chains_lost == range_list(start, end).count(number => loses(job, id, number))
 }
 
 // Runs the chains from `start` up to `end`, in order, or until one of them stops the run.
 pub fn Tally.of(cluster: Cluster, workload: Workload, start: Count, end: Count) -> Tally {
   require start <= end
   claim result.covers(cluster, workload, start, start + result.chains)
-  claim result.stretch.ends_scan(workload, end)
+  claim ends_scan(result.stretch, workload, end)
 
   var tally = Tally {
     stretch: proof_only(Stretch { job: Job.of(cluster, workload), start, end: start }),
@@ -125,7 +103,7 @@ pub fn Tally.of(cluster: Cluster, workload: Workload, start: Count, end: Count) 
 
   for number in start..end {
     invariant tally.covers(cluster, workload, start, number)
-    invariant not workload.stops_early or tally.stretch.has_no_loser()
+    invariant not workload.stops_early or has_no_loser(tally.stretch)
 
     tally.add_chain(cluster, workload.chain(number))
     if tally.stops(workload) { break }
@@ -135,7 +113,7 @@ pub fn Tally.of(cluster: Cluster, workload: Workload, start: Count, end: Count) 
 }
 
 pub fn Tally.stops(self, workload: Workload) -> Bool {
-  claim result == (workload.stops_early and not @stretch.has_no_loser())
+  claim result == (workload.stops_early and not has_no_loser(@stretch))
 
   proof suspects_have_lost(self)
   workload.stops_early and not @suspects.is_empty()
@@ -203,11 +181,4 @@ fn add_suspect(edit suspects: Map<CoreId, Suspect>, later: Suspect) {
   } else {
     suspects[later.first.suspect] = later
   }
-}
-
-pub spec fn Stretch.follows(self, earlier: Stretch) -> Bool {
-  identical(@job, earlier.job)
-    and earlier.start <= earlier.end
-    and earlier.end == @start
-    and @start <= @end
 }

@@ -6,8 +6,8 @@ import ./fault { CoreId }
 import ./lockstep { Error, Place }
 import ./model { State, answer_with }
 import ./signature { Signature, fold }
-import ./tally { Job, Stretch, Workload }
 import ./vote { winner_of }
+import ./workload { Job, Stretch, Workload }
 
 // The cores' state after the chain's first steps, or none if one of those had no winner.
 pub spec fn voted_state(cluster: Cluster, chain: Chain, steps: Count) -> State? {

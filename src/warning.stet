@@ -5,9 +5,10 @@ import ./cluster { Cluster }
 import ./fault { CoreId }
 import ./model { answer_with, healthy_signature }
 import ./survey { Survey, losers_are_suspects }
-import ./tally { Tally, Workload }
+import ./tally { Tally, loses }
 import ./vote { votes_for, winner_of }
 import ./voted { errors_at, voted_state }
+import ./workload { Workload }
 
 // Whoever loses a vote is a suspect. So with fewer, every winner had more than half of the cores.
 pub fn needs_warning(suspects: Size, core_count: Size) -> Bool { 2 * suspects >= core_count }
@@ -22,7 +23,7 @@ pub proof fn only_a_wrong_majority_misleads_a_scan(
 ) {
   require tally.covers(cluster, workload, 0, tally.chains), number < tally.chains
   require not needs_warning(tally.suspects.size, cluster.size)
-  require cluster.faults_of(core).is_empty(), tally.stretch.job.loses(core, number)
+  require cluster.faults_of(core).is_empty(), loses(tally.stretch.job, core, number)
 
   spec signatures = all_signatures(cluster, workload.chain(number))
   claim winner_of(signatures) is some(winner)
@@ -31,7 +32,7 @@ pub proof fn only_a_wrong_majority_misleads_a_scan(
 
   if winner_of(signatures) is some(winner) {
     prove every id in 0..cluster.size {
-      signatures[id] == winner or (tally.stretch.job.loses(id, number) and tally.suspects.has(id))
+      signatures[id] == winner or (loses(tally.stretch.job, id, number) and tally.suspects.has(id))
     }
 
     the_rest_agree(signatures, winner, tally.suspects.keys())

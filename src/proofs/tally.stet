@@ -1,8 +1,6 @@
 // Why the tallies of two neighboring stretches add up to the tally of both.
 part of tally
 
-spec fn Stretch.joined(self, later: Stretch) -> Stretch { Stretch { ..self, end: later.end } }
-
 spec fn suspect_among(blames: [Blame], id: CoreId) -> Suspect? {
   first = try blames.first_where(blame => blame.suspect == id)
   Suspect { first, chains_lost: 1 }
@@ -27,7 +25,7 @@ spec fn is_suspect_sum(sum: Suspect?, earlier: Suspect?, later: Suspect?) -> Boo
 proof fn signatures_add_up(earlier: Stretch, later: Stretch) {
   require later.follows(earlier)
 
-  claim earlier.joined(later).winning_sum() == earlier.winning_sum() + later.winning_sum()
+  claim winning_sum(earlier.joined(later)) == winning_sum(earlier) + winning_sum(later)
 
   range_list_join(earlier.start, earlier.end, later.end)
 }
@@ -39,10 +37,10 @@ proof fn splits_add_up(
   other: Splits?,
   sum: Splits?,
 ) {
-  require later.follows(earlier), earlier.has_splits(one), later.has_splits(other)
+  require later.follows(earlier), has_splits(earlier, one), has_splits(later, other)
   require is_splits_sum(sum, one, other)
 
-  claim earlier.joined(later).has_splits(sum)
+  claim has_splits(earlier.joined(later), sum)
 
   range_list_join(earlier.start, earlier.end, later.end)
 }
@@ -55,10 +53,10 @@ proof fn suspects_add_up(
   other: Suspect?,
   sum: Suspect?,
 ) {
-  require later.follows(earlier), earlier.has_suspect(id, one), later.has_suspect(id, other)
+  require later.follows(earlier), has_suspect(earlier, id, one), has_suspect(later, id, other)
   require is_suspect_sum(sum, one, other)
 
-  claim earlier.joined(later).has_suspect(id, sum)
+  claim has_suspect(earlier.joined(later), id, sum)
 
   range_list_join(earlier.start, earlier.end, later.end)
 }
@@ -76,13 +74,13 @@ proof fn tallies_add_up(
   }
 
   spec both = earlier.stretch.joined(later.stretch)
-  claim both.winning_sum() == earlier.stretch.winning_sum() + later.stretch.winning_sum()
-  claim both.has_splits(splits)
-  claim every id: CoreId { both.has_suspect(id, suspects.get(id)) }
+  claim winning_sum(both) == winning_sum(earlier.stretch) + winning_sum(later.stretch)
+  claim has_splits(both, splits)
+  claim every id: CoreId { has_suspect(both, id, suspects.get(id)) }
 
   signatures_add_up(earlier.stretch, later.stretch)
   splits_add_up(earlier.stretch, later.stretch, earlier.splits, later.splits, splits)
-  prove every id: CoreId { both.has_suspect(id, suspects.get(id)) } by {
+  prove every id: CoreId { has_suspect(both, id, suspects.get(id)) } by {
     (one, other) = (earlier.suspects.get(id), later.suspects.get(id))
     suspects_add_up(earlier.stretch, later.stretch, id, one, other, suspects.get(id))
   }
@@ -94,20 +92,16 @@ spec fn has_added_blames(suspects: Map<CoreId, Suspect>, earlier: Tally, blames:
   }
 }
 
-spec fn Stretch.next_chain(self) -> Stretch {
-  require @end < Int.max_value()
-
-  Stretch { job: @job, start: @end, end: @end + 1 }
+spec fn split_at(job: Job, number: Count) -> Splits? {
+  if winner_in(job, number) is none { Splits { first_chain: number, count: 1 } } else { none }
 }
 
-spec fn Job.split_at(self, number: Count) -> Splits? {
-  if @winner(number) is none { Splits { first_chain: number, count: 1 } } else { none }
-}
-
-spec fn Job.has_blames(self, number: Count, blames: [Blame]) -> Bool {
-  (every blame in blames { blame.chain == @chain(number) and blame.holds_in(@cluster) })
+spec fn has_blames(job: Job, number: Count, blames: [Blame]) -> Bool {
+  (every blame in blames {
+    blame.chain == job.chain(number) and blame.holds_in(job.cluster)
+  })
     and every id: CoreId {
-      blames.count(blame => blame.suspect == id) == Int(@loses(id, number))
+      blames.count(blame => blame.suspect == id) == Int(loses(job, id, number))
     }
 }
 
@@ -119,31 +113,31 @@ proof fn chain_adds_up(
   suspects: Map<CoreId, Suspect>,
 ) {
   require earlier.stretch.end < Int.max_value()
-  require earlier.stretch.job.has_blames(earlier.stretch.end, blames)
-  require is_splits_sum(splits, earlier.splits, earlier.stretch.job.split_at(earlier.stretch.end))
+  require has_blames(earlier.stretch.job, earlier.stretch.end, blames)
+  require is_splits_sum(splits, earlier.splits, split_at(earlier.stretch.job, earlier.stretch.end))
   require has_added_blames(suspects, earlier, blames)
 
   spec next = earlier.stretch.next_chain()
   spec both = earlier.stretch.joined(next)
-  claim both.winning_sum()
-    == earlier.stretch.winning_sum() + (next.job.winner(next.start)?.sum else 0)
-  claim both.has_splits(splits)
-  claim every id: CoreId { both.has_suspect(id, suspects.get(id)) }
+  claim winning_sum(both)
+    == winning_sum(earlier.stretch) + (winner_in(next.job, next.start)?.sum else 0)
+  claim has_splits(both, splits)
+  claim every id: CoreId { has_suspect(both, id, suspects.get(id)) }
 
-  prove every id: CoreId { next.has_suspect(id, suspect_among(blames, id)) }
+  prove every id: CoreId { has_suspect(next, id, suspect_among(blames, id)) }
   signatures_add_up(earlier.stretch, next)
-  splits_add_up(earlier.stretch, next, earlier.splits, next.job.split_at(next.start), splits)
-  prove every id: CoreId { both.has_suspect(id, suspects.get(id)) } by {
+  splits_add_up(earlier.stretch, next, earlier.splits, split_at(next.job, next.start), splits)
+  prove every id: CoreId { has_suspect(both, id, suspects.get(id)) } by {
     (one, other) = (earlier.suspects.get(id), suspect_among(blames, id))
     suspects_add_up(earlier.stretch, next, id, one, other, suspects.get(id))
   }
 }
 
 pub proof fn suspects_have_lost(tally: Tally) {
-  claim tally.suspects.is_empty() == tally.stretch.has_no_loser()
+  claim tally.suspects.is_empty() == has_no_loser(tally.stretch)
 
   prove every id, suspect in tally.suspects {
-    tally.stretch.job.loses(id, suspect.first.chain.number)
-      and tally.stretch.job.has_loser(suspect.first.chain.number)
+    loses(tally.stretch.job, id, suspect.first.chain.number)
+      and has_loser(tally.stretch.job, suspect.first.chain.number)
   }
 }
