@@ -12,7 +12,7 @@ import ./diagnose { diagnose }
 import ./fault { Fault }
 import ./ops { Operation }
 import ./planting { random_faults }
-import ./report
+import ./report { Summary }
 import ./scan { scan }
 import ./vote { vote }
 import ./warning { needs_warning }
@@ -69,6 +69,10 @@ table exit_code(is_anyone_blamed: Bool, is_any_vote_split: Bool) -> u8 {
   false | false => 0
 }
 
+fn exit_code_for(summary: Summary) -> u8 {
+  exit_code(summary.suspects > 0, summary.splits.count > 0)
+}
+
 type UsageError { message: Text }
 
 fn parse_faults(texts: [Text]) -> List<Fault> {
@@ -104,19 +108,11 @@ fn set_up(options: RunOptions) -> (Cluster, Workload) {
   (cluster, Workload { seed, chains, steps, stops_early: stop })
 }
 
-fn print_summary(
-  core_count: Size,
-  workload: Workload,
-  chains_run: Count,
-  suspects: Size,
-  outcome: Str,
-) {
-  Console.print(report.workload_line(core_count, workload.cut_to(chains_run)))
-  Console.print(outcome)
-  if chains_run < workload.chains {
-    Console.print(report.stopped_line(workload.chains - chains_run))
-  }
-
+fn print_summary(core_count: Size, workload: Workload, summary: Summary) {
+  Summary { chains, suspects, .. } = summary
+  Console.print(report.workload_line(core_count, workload.cut_to(chains)))
+  Console.print(report.outcome_line(summary))
+  if chains < workload.chains { Console.print(report.stopped_line(workload.chains - chains)) }
   if needs_warning(suspects, core_count) {
     Console.print(report.warning_line(suspects, core_count))
   }
@@ -139,14 +135,14 @@ fn run_scan(options: RunOptions) -> u8 {
         and report.suspect_lines.calls.size == tally.suspects.size
         and (report.warning_line called) == (2 * tally.suspects.size >= cluster.size)
         and (result == 1) == (tally.suspects.size > 0)
-        and (result == 0) == (tally.suspects.size == 0 and tally.splits is none)
+        and (result == 0) == (tally.suspects.size == 0 and tally.splits.count == 0)
     }
   }
 
   (cluster, workload) = set_up(options)
   tally = scan(cluster, workload, cores.count())
-  outcome = report.outcome_line(tally)
-  print_summary(cluster.size, workload, tally.chains, tally.suspects.size, outcome)
+  summary = Summary.of_scan(tally)
+  print_summary(cluster.size, workload, summary)
 
   suspects = tally.suspects_in_order()
   diagnoses = parallel.map(suspects, suspect => diagnose(cluster, suspect.first))
@@ -156,7 +152,7 @@ fn run_scan(options: RunOptions) -> u8 {
     Console.print("\n" + report.suspect_lines(suspect, diagnoses[at]).join("\n"))
   }
 
-  exit_code(not suspects.is_empty(), tally.splits is not none)
+  exit_code_for(summary)
 }
 
 fn run_audit(options: RunOptions) -> u8 {
@@ -183,8 +179,8 @@ fn run_audit(options: RunOptions) -> u8 {
 
   (cluster, workload) = set_up(options)
   Audit { findings, survey } = audit(cluster, workload, cores.count())
-  outcome = report.audit_outcome_line(survey)
-  print_summary(cluster.size, workload, survey.chains, survey.suspects.size, outcome)
+  summary = Summary.of_audit(survey)
+  print_summary(cluster.size, workload, summary)
   for at, core in survey.suspects.keys().sorted() {
     invariant report.audit_suspect_lines.calls.size == at
 
@@ -192,7 +188,7 @@ fn run_audit(options: RunOptions) -> u8 {
     Console.print("\n" + lines.join("\n"))
   }
 
-  exit_code(not survey.suspects.is_empty(), survey.splits.count > 0)
+  exit_code_for(summary)
 }
 
 fn run_replay(words: TestWords, options: ReplayOptions) -> u8 {

@@ -18,7 +18,7 @@ test "more chains take no more memory, though many are blamed or tied" {
   cluster = cluster_with(3, ["core=1,op=add,flip=0", "core=2,op=xor,flip=0"])
   tally = tasks.isolated(limits: kilobytes(200), () => scan(cluster, workload, 1))
   expect tally.suspects.size == 2
-  expect tally.splits is not none
+  expect tally.splits.count > 0
 }
 
 test "more rounds take no more memory, in a run that looks for a suspect and only meets ties" {

@@ -34,23 +34,37 @@ pub fn workload_line(core_count: Size, workload: Workload) -> Text {
     + "of {workload.steps.with_noun("operation", "operations")}, from seed {workload.seed}."
 }
 
+// What a scan or an audit found, in the terms that they share. A split is given by where it was.
+pub data Summary { chains: Count, suspects: Size, signature: u64, splits: Sightings<Text> }
+
+pub fn Summary.of_scan(tally: Tally) -> Summary {
+  splits = tally.splits.map(number => "chain {number}")
+  Summary {
+    chains: tally.chains,
+    suspects: tally.suspects.size,
+    signature: tally.signature,
+    splits,
+  }
+}
+
+pub fn Summary.of_audit(survey: Survey) -> Summary {
+  splits = survey.splits.map(place_text)
+  Summary {
+    chains: survey.chains,
+    suspects: survey.suspects.size,
+    signature: survey.signature,
+    splits,
+  }
+}
+
 // A chain that had no winner leaves a hole in the signature, which then isn't shown.
-pub fn outcome_line(tally: Tally) -> Text {
-  splits = tally.splits else return signature_line(tally.suspects.size, tally.signature)
-  no_winner_line(splits.count, "chain {splits.first_chain}")
-}
+pub fn outcome_line(summary: Summary) -> Text {
+  Summary { suspects, signature, splits, .. } = summary
+  if splits.first is some(first) {
+    return "The cores disagreed with no winner on {splits.count.with_noun("chain", "chains")}, "
+      + "first on {first}. Nobody is blamed for that."
+  }
 
-pub fn audit_outcome_line(survey: Survey) -> Text {
-  first = survey.splits.first else return signature_line(survey.suspects.size, survey.signature)
-  no_winner_line(survey.splits.count, place_text(first))
-}
-
-fn no_winner_line(chains: Count, first: Str) -> Text {
-  "The cores disagreed with no winner on {chains.with_noun("chain", "chains")}, "
-    + "first on {first}. Nobody is blamed for that."
-}
-
-fn signature_line(suspects: Size, signature: u64) -> Text {
   if suspects == 0 { return "All agree on signature {word(signature)}." }
 
   "Found {suspects.with_noun("suspect", "suspects")}. "

@@ -60,7 +60,7 @@ pub proof fn right_majorities_decide(cluster: Cluster, workload: Workload, tally
     }
   }
 
-  claim tally.splits is none
+  claim tally.splits.count == 0 and tally.splits.first is none
   claim tally.signature
     == range_list(0, workload.chains).sum(number => healthy_signature(workload.chain(number)).sum)
       % pow2(64)

@@ -2,8 +2,8 @@ import sim
 import ./core { Core, Run }
 import ./fault { Fault }
 import ./helpers { cluster_with }
+import ./sightings { Sightings }
 import ./signature { Signature }
-import ./tally { Splits }
 
 fn final_signature(core: Core, chain: Chain) -> Signature {
   Run(core, chain).resumed_to(chain.length).signature
@@ -23,7 +23,7 @@ test "a scan matches going through the chains one at a time" (seed: u64) {
 
   expect tally.chains == workload.chains
   expect tally.signature == healthy
-  expect tally.splits is none
+  expect tally.splits == Sightings {}
 
   for id in 0..5 {
     lost = chains.filter(chain => {
@@ -43,8 +43,7 @@ test "two cores only show which chains they differ on" {
   suspect = scan(cluster_with(3, [fault]), workload, 4).suspects[1]
 
   expect pair.suspects.is_empty()
-  expect pair.splits
-    == Splits { first_chain: suspect.first.chain.number, count: suspect.chains_lost }
+  expect pair.splits == Sightings { first: suspect.first.chain.number, count: suspect.chains_lost }
 }
 
 // The plain vote: the cores of the largest group, unless it's a lone core or there's a tie.
@@ -73,8 +72,8 @@ test "blames and ties together match a plain vote on each chain" (seed: u64) {
     winning_cores(List.filled_by(size, id => final_signature(cluster.core(id), chain)))
   })
 
-  expect tally.splits?.first_chain == winners.find_where(ids => ids.is_empty())
-  expect (tally.splits?.count else 0) == winners.count(ids => ids.is_empty())
+  expect tally.splits.first == winners.find_where(ids => ids.is_empty())
+  expect tally.splits.count == winners.count(ids => ids.is_empty())
   for id in 0..size {
     losses = winners.map(ids => not ids.is_empty() and not ids.has(id))
     suspect = tally.suspects.get(id)

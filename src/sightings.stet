@@ -16,3 +16,7 @@ pub fn Sightings.append<T: Plain>(edit self, later: Sightings<T>) {
   if @first is none { @first = later.first }
   @count += later.count
 }
+
+pub fn Sightings.map<T, U>(self, convert: fn(T) -> U) -> Sightings<U> {
+  Sightings { first: @first.map(convert), count: @count }
+}

@@ -5,14 +5,12 @@ import ./blame { Blame, compare, is_outvoted, winner_on }
 import ./chain { Chain, Count }
 import ./cluster { Cluster }
 import ./fault { CoreId }
+import ./sightings { Sightings }
 import ./signature { Signature }
 import ./workload { Job, Stretch, Workload }
 
 // A core that was outvoted. Only the evidence from the first such chain is kept.
 pub data Suspect { first: Blame, chains_lost: Count }
-
-// The chains on which no signature won.
-pub data Splits { first_chain: Count, count: Count }
 
 // What a stretch of chains showed. Its size doesn't depend on how many there were.
 pub type Tally {
@@ -20,12 +18,13 @@ pub type Tally {
   // The winning signatures' sums, added up. That can be done in parts, on any number of threads.
   pub readonly signature: u64 = 0,
   pub readonly suspects: Map<CoreId, Suspect> = Map(),
-  pub readonly splits: Splits? = none,
+  // The chains on which no signature won.
+  pub readonly splits: Sightings<Count> = Sightings {},
   pub readonly stretch: ProofOnly<Stretch>,
 }
   claim @chains == @stretch.end - @stretch.start
   claim @signature == winning_sum(@stretch) % pow2(64)
-  claim has_splits(@stretch, @splits)
+  claim @splits.is_of(split_chains(@stretch))
   claim every id: CoreId { has_suspect(@stretch, id, @suspects.get(id)) }
 
 pub spec fn Tally.covers(
@@ -68,14 +67,11 @@ spec fn winning_sum(stretch: Stretch) -> Int {
   range_list(start, end).sum(number => winner_in(job, number)?.sum else 0)
 }
 
-// Splits are reported just when there were some, with the first of them and their number.
-spec fn has_splits(stretch: Stretch, reported: Splits?) -> Bool {
+spec fn split_chains(stretch: Stretch) -> [Count] {
   Stretch { job, start, end } = stretch
-  splits = reported else return every number in start..end { winner_in(job, number) is not none }
-  start <= splits.first_chain < end
-    and winner_in(job, splits.first_chain) is none
-    and (every number in start..splits.first_chain { winner_in(job, number) is not none })
-    and splits.count == range_list(start, end).count(number => winner_in(job, number) is none)
+  range_list(start, end)
+    .filter(number => winner_in(job, number) is none)
+    .map(number => Count(number))
 }
 
 // A core is reported just when it lost a vote, with the first that it lost and their number.
@@ -128,7 +124,7 @@ fn Tally.add_chain(edit self, cluster: Cluster, chain: Chain) {
   spec before = self
   match comparison.verdict {
     :agreed(winner) => @signature = @signature +% winner.sum
-    :split => add_splits(edit @splits, Splits { first_chain: chain.number, count: 1 })
+    :split => @splits.add(chain.number)
   }
 
   for at, blame in comparison.blames {
@@ -137,7 +133,7 @@ fn Tally.add_chain(edit self, cluster: Cluster, chain: Chain) {
     add_suspect(edit @suspects, Suspect { first: blame, chains_lost: 1 })
   }
 
-  proof chain_adds_up(before, comparison.blames, @splits, @suspects)
+  proof chain_adds_up(before, comparison.blames, @suspects)
   @chains += 1
   @stretch = proof_only(Stretch { ..@stretch, end: chain.number + 1 })
 }
@@ -148,7 +144,7 @@ pub fn Tally.append(edit self, later: Tally) {
 
   spec before = self
   @signature = @signature +% later.signature
-  if later.splits is some(splits) { add_splits(edit @splits, splits) }
+  @splits.append(later.splits)
   for _, suspect in later.suspects {
     invariant every id: CoreId {
       added = if _rest.has(id) { none } else { later.suspects.get(id) }
@@ -158,7 +154,7 @@ pub fn Tally.append(edit self, later: Tally) {
     add_suspect(edit @suspects, suspect)
   }
 
-  proof tallies_add_up(before, later, @splits, @suspects)
+  proof tallies_add_up(before, later, @suspects)
   @chains += later.chains
   @stretch = proof_only(Stretch { ..@stretch, end: later.stretch.end })
 }
@@ -169,10 +165,6 @@ pub fn Tally.suspects_in_order(self) -> List<Suspect> {
   claim every _, suspect in @suspects { result.has(suspect) }
 
   @suspects.values().sorted_by(suspect => suspect.first.suspect)
-}
-
-fn add_splits(edit total: Splits?, later: Splits) {
-  if edit total is some(splits) { splits.count += later.count } else { total = later }
 }
 
 fn add_suspect(edit suspects: Map<CoreId, Suspect>, later: Suspect) {

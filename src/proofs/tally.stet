@@ -6,14 +6,6 @@ spec fn suspect_among(blames: [Blame], id: CoreId) -> Suspect? {
   Suspect { first, chains_lost: 1 }
 }
 
-spec fn is_splits_sum(sum: Splits?, earlier: Splits?, later: Splits?) -> Bool {
-  one = earlier else return sum == later
-  other = later else return sum == earlier
-  sum is some(both)
-    and both.first_chain == one.first_chain
-    and both.count == one.count + other.count
-}
-
 spec fn is_suspect_sum(sum: Suspect?, earlier: Suspect?, later: Suspect?) -> Bool {
   one = earlier else return sum == later
   other = later else return sum == earlier
@@ -22,25 +14,11 @@ spec fn is_suspect_sum(sum: Suspect?, earlier: Suspect?, later: Suspect?) -> Boo
     and both.chains_lost == one.chains_lost + other.chains_lost
 }
 
-proof fn signatures_add_up(earlier: Stretch, later: Stretch) {
+proof fn votes_add_up(earlier: Stretch, later: Stretch) {
   require later.follows(earlier)
 
   claim winning_sum(earlier.joined(later)) == winning_sum(earlier) + winning_sum(later)
-
-  range_list_join(earlier.start, earlier.end, later.end)
-}
-
-proof fn splits_add_up(
-  earlier: Stretch,
-  later: Stretch,
-  one: Splits?,
-  other: Splits?,
-  sum: Splits?,
-) {
-  require later.follows(earlier), has_splits(earlier, one), has_splits(later, other)
-  require is_splits_sum(sum, one, other)
-
-  claim has_splits(earlier.joined(later), sum)
+  claim split_chains(earlier.joined(later)) == split_chains(earlier) + split_chains(later)
 
   range_list_join(earlier.start, earlier.end, later.end)
 }
@@ -61,25 +39,18 @@ proof fn suspects_add_up(
   range_list_join(earlier.start, earlier.end, later.end)
 }
 
-proof fn tallies_add_up(
-  earlier: Tally,
-  later: Tally,
-  splits: Splits?,
-  suspects: Map<CoreId, Suspect>,
-) {
-  require later.stretch.follows(earlier.stretch),
-    is_splits_sum(splits, earlier.splits, later.splits)
+proof fn tallies_add_up(earlier: Tally, later: Tally, suspects: Map<CoreId, Suspect>) {
+  require later.stretch.follows(earlier.stretch)
   require every id: CoreId {
     is_suspect_sum(suspects.get(id), earlier.suspects.get(id), later.suspects.get(id))
   }
 
   spec both = earlier.stretch.joined(later.stretch)
   claim winning_sum(both) == winning_sum(earlier.stretch) + winning_sum(later.stretch)
-  claim has_splits(both, splits)
+  claim split_chains(both) == split_chains(earlier.stretch) + split_chains(later.stretch)
   claim every id: CoreId { has_suspect(both, id, suspects.get(id)) }
 
-  signatures_add_up(earlier.stretch, later.stretch)
-  splits_add_up(earlier.stretch, later.stretch, earlier.splits, later.splits, splits)
+  votes_add_up(earlier.stretch, later.stretch)
   prove every id: CoreId { has_suspect(both, id, suspects.get(id)) } by {
     (one, other) = (earlier.suspects.get(id), later.suspects.get(id))
     suspects_add_up(earlier.stretch, later.stretch, id, one, other, suspects.get(id))
@@ -92,10 +63,6 @@ spec fn has_added_blames(suspects: Map<CoreId, Suspect>, earlier: Tally, blames:
   }
 }
 
-spec fn split_at(job: Job, number: Count) -> Splits? {
-  if winner_in(job, number) is none { Splits { first_chain: number, count: 1 } } else { none }
-}
-
 spec fn has_blames(job: Job, number: Count, blames: [Blame]) -> Bool {
   (every blame in blames {
     blame.chain == job.chain(number) and blame.holds_in(job.cluster)
@@ -106,27 +73,20 @@ spec fn has_blames(job: Job, number: Count, blames: [Blame]) -> Bool {
 }
 
 // The next chain is a stretch of its own, whose suspects are those that it blames.
-proof fn chain_adds_up(
-  earlier: Tally,
-  blames: [Blame],
-  splits: Splits?,
-  suspects: Map<CoreId, Suspect>,
-) {
+proof fn chain_adds_up(earlier: Tally, blames: [Blame], suspects: Map<CoreId, Suspect>) {
   require earlier.stretch.end < Int.max_value()
   require has_blames(earlier.stretch.job, earlier.stretch.end, blames)
-  require is_splits_sum(splits, earlier.splits, split_at(earlier.stretch.job, earlier.stretch.end))
   require has_added_blames(suspects, earlier, blames)
 
   spec next = earlier.stretch.next_chain()
   spec both = earlier.stretch.joined(next)
   claim winning_sum(both)
     == winning_sum(earlier.stretch) + (winner_in(next.job, next.start)?.sum else 0)
-  claim has_splits(both, splits)
+  claim split_chains(both) == split_chains(earlier.stretch) + split_chains(next)
   claim every id: CoreId { has_suspect(both, id, suspects.get(id)) }
 
   prove every id: CoreId { has_suspect(next, id, suspect_among(blames, id)) }
-  signatures_add_up(earlier.stretch, next)
-  splits_add_up(earlier.stretch, next, earlier.splits, split_at(next.job, next.start), splits)
+  votes_add_up(earlier.stretch, next)
   prove every id: CoreId { has_suspect(both, id, suspects.get(id)) } by {
     (one, other) = (earlier.suspects.get(id), suspect_among(blames, id))
     suspects_add_up(earlier.stretch, next, id, one, other, suspects.get(id))
