@@ -11,8 +11,9 @@ import ./cluster { Cluster }
 import ./fault { CoreId }
 import ./finding { Finding, explain }
 import ./lockstep { Error }
+import ./record { KnownFaults, Record, faults_for }
 import ./sharing { ThreadCount }
-import ./survey { KnownFaults, Record, Survey, faults_for, survey, suspects_have_erred }
+import ./survey { Survey, survey, suspects_have_erred }
 import ./voted { ends_audit }
 import ./workload { Workload }
 

@@ -5,9 +5,10 @@ import ./fault { CoreId }
 import ./finding { Finding }
 import ./lockstep { Place }
 import ./ops { Operation }
+import ./record { Record }
 import ./sightings { Sightings }
 import ./signature { Signature }
-import ./survey { Record, Survey }
+import ./survey { Survey }
 import ./tally { Suspect, Tally }
 import ./trial { FailingTest }
 import ./trigger { Trigger, bit_ranges }
