@@ -13,7 +13,8 @@ import ./finding { Finding, explain }
 import ./lockstep { Error }
 import ./record { KnownFaults, Record, faults_for }
 import ./sharing { ThreadCount }
-import ./survey { Survey, survey, suspects_have_erred }
+import ./survey { Survey, suspects_have_erred }
+import ./surveying { survey_chains }
 import ./voted { ends_audit }
 import ./workload { Workload }
 
@@ -63,7 +64,7 @@ pub fn audit(cluster: Cluster, workload: Workload, threads: ThreadCount) -> Audi
   var open_cores = findings.keys()
   fill_places(edit findings, edit open_cores, cluster, last_survey)
   while not open_cores.is_empty() {
-    latest = survey(cluster, ran, faults_in(findings), threads)
+    latest = survey_chains(cluster, ran, faults_in(findings), threads)
     fill_places(edit findings, edit open_cores, cluster, latest)
   }
 
@@ -72,7 +73,7 @@ pub fn audit(cluster: Cluster, workload: Workload, threads: ThreadCount) -> Audi
   if listed == surveyed { return Audit { findings: surveyed, survey: last_survey } }
 
   // The counts have to be for the listed faults, which may explain more errors or fewer.
-  Audit { findings: listed, survey: survey(cluster, ran, faults_in(listed), threads) }
+  Audit { findings: listed, survey: survey_chains(cluster, ran, faults_in(listed), threads) }
 }
 
 // Adds to the findings until a survey has nothing more to diagnose, and returns that survey.
@@ -86,14 +87,14 @@ fn find_faults(
   claim all_blame_their_cores(findings, cluster)
   claim is_audit_of(result, cluster, workload) and are_faults_of(result.known, findings)
 
-  var latest = survey(cluster, workload, faults_in(findings), threads)
+  var latest = survey_chains(cluster, workload, faults_in(findings), threads)
   ran = workload.cut_to(latest.chains)  // Only the first survey has to look for where to stop.
   loop {
     errors = errors_to_diagnose(latest)
     if errors.is_empty() { return latest }
 
     add_findings(edit findings, cluster, errors)
-    latest = survey(cluster, ran, faults_in(findings), threads)
+    latest = survey_chains(cluster, ran, faults_in(findings), threads)
   }
 }
 

@@ -16,7 +16,7 @@ pub data Error { core: CoreId, place: Place, previous: Op?, operation: Operation
 
 // The cores, partway through a chain. They all have the same registers and signature.
 pub type Lockstep {
-  chain: Chain,
+  pub readonly chain: Chain,
   registers: Registers,
   previous: Op? = none,
   pub readonly position: Count = 0,
