@@ -20,6 +20,9 @@ import ./workload { Workload }
 
 const max_faults_per_core = 8
 
+// A trial run takes one in this many of the chains.
+const trial_divisor = 32
+
 // Each suspect's faults.
 pub type Findings = Map<CoreId, List<Finding>>
 
@@ -48,54 +51,102 @@ pub fn audit(cluster: Cluster, workload: Workload, threads: ThreadCount) -> Audi
   claim are_faults_of(result.survey.known, result.findings)
   claim all_blame_their_cores(result.findings, cluster)
 
-  var findings = Findings()
-
-  // Most faults show in the first chains, and finding them there saves surveying all of the rest.
-  // But a run that stops early only has errors in its last chain.
-  if not workload.stops_early {
-    _ = find_faults(edit findings, cluster, workload.cut_to(workload.chains / 32), threads)
-  }
-
-  last_survey = find_faults(edit findings, cluster, workload, threads)
-  ran = workload.cut_to(last_survey.chains)
-  surveyed = findings
-
-  // A core's very narrowest error settles a place for good, so there are at most eight rounds.
-  var open_cores = findings.keys()
-  fill_places(edit findings, edit open_cores, cluster, last_survey)
-  while not open_cores.is_empty() {
-    latest = survey_chains(cluster, ran, faults_in(findings), threads)
-    fill_places(edit findings, edit open_cores, cluster, latest)
-  }
-
-  var listed = Findings()
-  for core, own in findings { listed[core] = faults_to_list(own) }
-  if listed == surveyed { return Audit { findings: surveyed, survey: last_survey } }
+  early = trial_findings(cluster, workload, threads)
+  first = find_first_faults(early, cluster, workload, threads)
+  ran = workload.cut_to(first.survey.chains)
+  listed = listed_by_core(find_narrowest_faults(first, cluster, ran, threads))
+  if listed == first.findings { return first }
 
   // The counts have to be for the listed faults, which may explain more errors or fewer.
   Audit { findings: listed, survey: survey_chains(cluster, ran, faults_in(listed), threads) }
 }
 
-// Adds to the findings until a survey has nothing more to diagnose, and returns that survey.
-fn find_faults(
-  edit findings: Findings,
+// Most faults show in the first chains, and finding them there saves surveying all of the rest.
+// But a run that stops early only has errors in its last chain.
+fn trial_findings(cluster: Cluster, workload: Workload, threads: ThreadCount) -> Findings {
+  claim all_blame_their_cores(result, cluster)
+
+  if workload.stops_early { return Findings() }
+  trial = workload.cut_to(workload.chains / trial_divisor)
+  find_first_faults(Findings(), cluster, trial, threads).findings
+}
+
+// Adds to the earlier findings until each core has eight, or has no error that they don't explain.
+fn find_first_faults(
+  take earlier: Findings,
   cluster: Cluster,
   workload: Workload,
   threads: ThreadCount,
-) -> Survey {
-  proved require all_blame_their_cores(findings, cluster)
-  claim all_blame_their_cores(findings, cluster)
-  claim is_audit_of(result, cluster, workload) and are_faults_of(result.known, findings)
+) -> Audit {
+  proved require all_blame_their_cores(earlier, cluster)
+  claim is_audit_of(result.survey, cluster, workload)
+  claim are_faults_of(result.survey.known, result.findings)
+  claim all_blame_their_cores(result.findings, cluster)
 
+  var findings = earlier
   var latest = survey_chains(cluster, workload, faults_in(findings), threads)
   ran = workload.cut_to(latest.chains)  // Only the first survey has to look for where to stop.
   loop {
     errors = errors_to_diagnose(latest)
-    if errors.is_empty() { return latest }
+    if errors.is_empty() { return Audit { findings, survey: latest } }
 
     add_findings(edit findings, cluster, errors)
     latest = survey_chains(cluster, ran, faults_in(findings), threads)
   }
+}
+
+fn errors_to_diagnose(latest: Survey) -> List<Error> {
+  latest.suspects.filter_map((_, record) => {
+    if record.strikes.size < max_faults_per_core { record.unexplained.first } else { none }
+  })
+}
+
+// Returns the first findings, and those of the rounds that follow them. In each round, a core's
+// very narrowest error settles one more fault for good, so there are at most eight rounds.
+fn find_narrowest_faults(
+  first: Audit,
+  cluster: Cluster,
+  ran: Workload,
+  threads: ThreadCount,
+) -> Findings {
+  proved require all_blame_their_cores(first.findings, cluster)
+  claim all_blame_their_cores(result, cluster)
+
+  var findings = first.findings
+  var cores = diagnose_narrowest(edit findings, first.findings.keys(), cluster, first.survey)
+  while not cores.is_empty() {
+    latest = survey_chains(cluster, ran, faults_in(findings), threads)
+    cores = diagnose_narrowest(edit findings, cores, cluster, latest)
+  }
+
+  findings
+}
+
+// Does one round for those of the cores that need it, and returns those that may need another.
+fn diagnose_narrowest(
+  edit findings: Findings,
+  cores: [CoreId],
+  cluster: Cluster,
+  latest: Survey,
+) -> List<CoreId> {
+  proved require all_blame_their_cores(findings, cluster)
+  claim all_blame_their_cores(findings, cluster)
+
+  unfinished = cores.filter(core => needs_more_faults(findings[core], latest.suspects[core]))
+  errors = unfinished.flat_map(core => latest.suspects[core].narrowest_unexplained.errors())
+  add_findings(edit findings, cluster, errors)
+
+  // The new findings may have settled a core's eighth fault, and then it needs no further survey.
+  unfinished.filter(core => needs_more_faults(findings[core], latest.suspects[core]))
+}
+
+// A fault isn't settled while it may yet turn out to be others striking together.
+fn needs_more_faults(findings: [Finding], record: Record) -> Bool {
+  if record.unexplained.count == 0 { return false }
+
+  settled = without_combinations(findings)
+    .count(finding => not record.narrowest_unexplained.has_part_of(finding.diagnosed))
+  settled < max_faults_per_core
 }
 
 fn add_findings(edit findings: Findings, cluster: Cluster, errors: [Error]) {
@@ -107,36 +158,14 @@ fn add_findings(edit findings: Findings, cluster: Cluster, errors: [Error]) {
   }
 }
 
-fn errors_to_diagnose(latest: Survey) -> List<Error> {
-  latest.suspects.filter_map((_, record) => {
-    if record.strikes.size < max_faults_per_core { record.unexplained.first } else { none }
-  })
-}
+fn listed_by_core(findings: Findings) -> Findings {
+  claim every core, own in result {
+    every finding in own { findings.get(core) is some(all) and all.has(finding) }
+  }
 
-// Diagnoses the narrowest errors of the cores that have an open place, and keeps the cores that may
-// still have one.
-fn fill_places(
-  edit findings: Findings,
-  edit cores: List<CoreId>,
-  cluster: Cluster,
-  latest: Survey,
-) {
-  proved require all_blame_their_cores(findings, cluster)
-  claim all_blame_their_cores(findings, cluster)
-
-  cores.retain(core => has_open_place(findings[core], latest.suspects[core]))
-  errors = cores.flat_map(core => latest.suspects[core].narrowest_unexplained.errors())
-  add_findings(edit findings, cluster, errors)
-  cores.retain(core => has_open_place(findings[core], latest.suspects[core]))
-}
-
-// A fault doesn't settle a place while it may yet turn out to be others striking together.
-fn has_open_place(findings: [Finding], record: Record) -> Bool {
-  if record.unexplained.count == 0 { return false }
-
-  settled = without_combinations(findings)
-    .count(finding => not record.narrowest_unexplained.has_part_of(finding.diagnosed))
-  settled < max_faults_per_core
+  var listed = Findings()
+  for core, own in findings { listed[core] = faults_to_list(own) }
+  listed
 }
 
 fn faults_to_list(findings: [Finding]) -> List<Finding> {
