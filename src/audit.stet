@@ -37,7 +37,9 @@ pub spec fn all_blame_their_cores(findings: Findings, cluster: Cluster) -> Bool 
 }
 
 spec fn are_faults_of(known: KnownFaults, findings: Findings) -> Bool {
-  every core, own in findings { faults_for(known, core) == own.map(finding => finding.fault) }
+  every core, own in findings {
+    faults_for(known, core) == own.map(finding => finding.fault())
+  }
 }
 
 // It covers the workload's chains, up to where the run should end.
@@ -182,9 +184,10 @@ fn faults_to_list(findings: [Finding]) -> List<Finding> {
 fn without_combinations(findings: [Finding]) -> List<Finding> {
   claim every finding in result { findings.has(finding) }
 
-  faults = findings.map(finding => finding.fault)
+  faults = findings.map(finding => finding.fault())
   findings.filter(finding => {
-    smaller = faults.filter(fault => fault.flips.count_ones() < finding.fault.flips.count_ones())
+    width = finding.diagnosed.wrong_bits.count_ones()
+    smaller = faults.filter(fault => fault.flips.count_ones() < width)
     not explain(smaller, finding.diagnosed)
   })
 }
@@ -192,7 +195,7 @@ fn without_combinations(findings: [Finding]) -> List<Finding> {
 fn faults_in(findings: Findings) -> KnownFaults {
   claim are_faults_of(result, findings)
 
-  Map.of_pairs(findings.map((core, own) => (core, own.map(finding => finding.fault))))
+  Map.of_pairs(findings.map((core, own) => (core, own.map(finding => finding.fault()))))
 }
 
 // An audit that stops early finds a suspect just when the whole audit does, and its votes are those

@@ -10,7 +10,7 @@ import ./plain_audit { expect_plain_audit }
 import ./sightings { Sightings }
 
 fn listed_faults(found: Audit, core: CoreId) -> List<Text> {
-  found.findings[core].map(finding => "{finding.fault}")
+  found.findings[core].map(finding => "{finding.fault()}")
 }
 
 // The first chain's first add has a0=1 and b0=1, so both of these strike it.
@@ -69,7 +69,7 @@ test "the first eight faults to strike alone are the ones listed, if they flip d
   if planted.is_empty() { return }
 
   found = audit(Cluster(size, planted), workload, 1)
-  expect found.findings[core].map(finding => finding.fault)
+  expect found.findings[core].map(finding => finding.fault())
     == lone_strikers(planted, workload).first_items(8)
   expect (found.survey.suspects[core].unexplained.count == 0) == (planted.size <= 8)
 }

@@ -17,21 +17,15 @@ import ./trigger { Operand, Trigger, has_bit }
 // A fault may depend on what the core did just before, so the test starts with this many steps.
 const excerpt_size = 8
 
-pub data Diagnosis {
-  step: Count,
-  test: FailingTest,
-  trigger: Trigger,
-  needs_caution: Bool,
-  origin: ProofOnly<Origin>,
-}
+pub data Diagnosis { step: Count, test: FailingTest, trigger: Trigger, needs_caution: Bool }
 
 // What the test was shrunk from. This is only for the claims.
 pub data Origin { excerpt: FailingTest, symptom: Symptom }
 
 // The test is a simplest one with the excerpt's symptom. The trigger has the bits of both, apart
 // from any that aren't true of the excerpt's last operation.
-pub spec fn Diagnosis.is_simplest_for(self, panel: Panel) -> Bool {
-  (excerpt, symptom) = (@origin.excerpt, @origin.symptom)
+pub spec fn Diagnosis.is_simplest_for(self, panel: Panel, origin: Origin) -> Bool {
+  Origin { excerpt, symptom } = origin
   error = excerpt.operations[excerpt.operations.size - 1]
   fails_on(panel, excerpt)
     and symptom.is_of(panel, excerpt)
@@ -82,9 +76,11 @@ pub fn diagnose(cluster: Cluster, blame: Blame) -> Diagnosis? {
 
   // It's shrunk from an excerpt that ends at that step.
   claim if result is some(diagnosis) {
-    excerpt = diagnosis.origin.excerpt.operations
-    ends_at(excerpt, cluster.faults_of(blame.suspect), blame.chain, diagnosis.step)
-      and diagnosis.is_simplest_for(Panel(cluster, blame))
+    any origin: Origin {
+      excerpt = origin.excerpt.operations
+      ends_at(excerpt, cluster.faults_of(blame.suspect), blame.chain, diagnosis.step)
+        and diagnosis.is_simplest_for(Panel(cluster, blame), origin)
+    }
   }
 
   // The trigger is true of the operands that the suspect had at that step.
@@ -133,8 +129,9 @@ pub fn diagnose_excerpt(panel: Panel, step: Count, excerpt: [Operation]) -> Diag
   claim (result is not none) == panel.outvotes_suspect(excerpt)
   claim if result is some(diagnosis) {
     diagnosis.step == step
-      and diagnosis.origin.excerpt.operations == excerpt
-      and diagnosis.is_simplest_for(panel)
+      and (any origin: Origin {
+        origin.excerpt.operations == excerpt and diagnosis.is_simplest_for(panel, origin)
+      })
       and fails_on(panel, diagnosis.test)
       and panel.error_in(excerpt) == diagnosis.test.wrong_bits()
       and diagnosis.trigger.matches(last.a, last.b)
@@ -150,7 +147,7 @@ pub fn diagnose_excerpt(panel: Panel, step: Count, excerpt: [Operation]) -> Diag
 
   long_test = try panel.try_test(excerpt)
   symptom = Symptom(panel, long_test)
-  spec origin = Origin { excerpt: long_test, symptom }
+  spec shrunk_from = Origin { excerpt: long_test, symptom }
   test = shrink(panel, symptom, long_test)
 
   // Either can miss a bit, if another fault spoils the same result when that bit is flipped. And
@@ -163,13 +160,15 @@ pub fn diagnose_excerpt(panel: Panel, step: Count, excerpt: [Operation]) -> Diag
     if has_one_fault(panel, fault) { describes(fault, test, trigger) and not needs_caution }
   } by {
     if has_one_fault(panel, fault) {
-      one_fault_is_recovered(panel, fault, origin.excerpt, symptom.trigger)
+      one_fault_is_recovered(panel, fault, shrunk_from.excerpt, symptom.trigger)
       one_fault_is_recovered(panel, fault, test, test_trigger)
       one_fault_needs_no_caution(panel, fault, test, trigger)
     }
   }
 
-  Diagnosis { step, test, trigger, needs_caution, origin: proof_only(origin) }
+  diagnosis = Diagnosis { step, test, trigger, needs_caution }
+  prove diagnosis.is_simplest_for(panel, shrunk_from)
+  diagnosis
 }
 
 // No operations were kept, so this runs the chain again to see their operands.

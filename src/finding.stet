@@ -1,36 +1,34 @@
 // A fault that an audit has found, and which errors it accounts for.
 import ./chain { Count }
 import ./cluster { Cluster }
-import ./diagnose { diagnose_excerpt }
+import ./diagnose { Diagnosis, diagnose_excerpt }
 import ./fault { CoreId, Fault }
 import ./lockstep { Error }
 import ./ops { Operation }
-import ./trial { FailingTest, Panel, everyone_votes_as_in_replay }
+import ./trial { Panel, everyone_votes_as_in_replay }
 import ./trigger { has_bit }
 import ./vote { votes_for, winner_of }
 
 pub data Finding {
   diagnosed: Error,
-  fault: Fault,
-  test: FailingTest,
-  // The fault's trigger is too broad.
-  needs_caution: Bool,
-  // How many cores gave the winning answer to the test.
+  diagnosis: Diagnosis,
+  // How many cores gave the winning answer to its short test.
   votes: Count,
 }
 
 // When every core runs the test, that core is outvoted, with the results and votes that it gives.
 pub spec fn Finding.blames(self, cluster: Cluster, core: CoreId) -> Bool {
-  answers = cluster.last_results(@test.operations)
-  winner_of(answers) == @test.agreed_answer
-    and answers.get(core) == @test.suspect_answer
-    and @test.suspect_answer != @test.agreed_answer
-    and @votes == votes_for(answers, @test.agreed_answer)
+  test = @diagnosis.test
+  answers = cluster.last_results(test.operations)
+  winner_of(answers) == test.agreed_answer
+    and answers.get(core) == test.suspect_answer
+    and test.suspect_answer != test.agreed_answer
+    and @votes == votes_for(answers, test.agreed_answer)
 }
 
 // Diagnoses the error, with every core voting on each short test.
 pub fn Finding.new(cluster: Cluster, error: Error) -> Finding {
-  claim result.diagnosed == error and fits(result.fault, error)
+  claim result.diagnosed == error and fits(result.fault(), error)
   claim result.blames(cluster, error.core)
 
   // A core only remembers the op that it did last, so that's all of the chain that's needed.
@@ -43,17 +41,20 @@ pub fn Finding.new(cluster: Cluster, error: Error) -> Finding {
     else panic("the same cores should vote the same way on the same operations")
 
   test = diagnosis.test
-  fault = Fault {
-    core: error.core,
-    op: error.operation.op,
-    trigger: diagnosis.trigger,
-    flips: error.wrong_bits,
-    after: if test.operations.size > 1 { error.previous } else { none },
-  }
-
   proof everyone_votes_as_in_replay(panel, cluster, error.core, test.operations)
   votes = cluster.replay(test.operations).count(answer => answer == test.agreed_answer)
-  Finding { diagnosed: error, fault, test, needs_caution: diagnosis.needs_caution, votes }
+  Finding { diagnosed: error, diagnosis, votes }
+}
+
+// The fault that the diagnosis describes.
+pub fn Finding.fault(self) -> Fault {
+  Fault {
+    core: @diagnosed.core,
+    op: @diagnosed.operation.op,
+    trigger: @diagnosis.trigger,
+    flips: @diagnosed.wrong_bits,
+    after: if @diagnosis.test.operations.size > 1 { @diagnosed.previous } else { none },
+  }
 }
 
 pub fn fits(fault: Fault, error: Error) -> Bool {

@@ -18,15 +18,15 @@ test "a planted fault is recovered from one error, on any core" {
   (core, op, after) = (each(0, 1, 2), each(Op.all), each("", ",after=div"))
   fault = Fault.parse("core={core},op={op.mnemonic},a63=1,b4=0,flip=7{after}")
   finding = first_finding(Cluster(3, [fault]), core)
-  expect finding.fault == fault
-  expect finding.test.operations.last() == Operation { op, a: 1 << 63, b: 0 }
+  expect finding.fault() == fault
+  expect finding.diagnosis.test.operations.last() == Operation { op, a: 1 << 63, b: 0 }
   expect finding.votes == 2
 }
 
 test "an error on a chain's very first step has a test" {
   finding = first_finding(cluster_with(3, ["core=0,op=rotl,flip=0"]), 0)
   expect finding.diagnosed.place.step == 0
-  expect finding.test.operations == [Operation { op: :rotate, a: 0, b: 0 }]
+  expect finding.diagnosis.test.operations == [Operation { op: :rotate, a: 0, b: 0 }]
 }
 
 // These are the faults that mislead a scan's four witnesses, in diagnose.tests.
@@ -35,7 +35,7 @@ test "a fault that the first cores share doesn't mislead a vote of all of them" 
   shared_faults = [0, 1, 2].map(core => Fault.parse("core={core},op=mul,{shared_trigger},flip=12"))
   fault = Fault.parse("core=50,op=mul,a3=1,flip=12")
   finding = first_finding(Cluster(100, shared_faults + [fault]), 50)
-  expect finding.fault == fault
+  expect finding.fault() == fault
   expect finding.votes == if shared_trigger == "a3=0" { 99 } else { 96 }
 }
 

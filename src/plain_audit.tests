@@ -51,16 +51,16 @@ fn PlainVotes.add_chain(edit self, cluster: Cluster, chain: Chain) {
 
 // It goes by what the report prints, so it takes the ops and the wrong bits from the short test.
 fn plainly_fits(finding: Finding, error: Error) -> Bool {
-  ops = finding.test.operations.map(operation => operation.op)
+  ops = finding.diagnosis.test.operations.map(operation => operation.op)
   (ops == [error.operation.op] or (error.previous is some(op) and ops == [op, error.operation.op]))
-    and finding.fault.trigger.matches(error.operation.a, error.operation.b)
-    and finding.test.wrong_bits() & ~error.wrong_bits == 0
+    and finding.diagnosis.trigger.matches(error.operation.a, error.operation.b)
+    and finding.diagnosis.test.wrong_bits() & ~error.wrong_bits == 0
 }
 
 fn plainly_explain(findings: [Finding], error: Error) -> Bool {
   var left = error.wrong_bits
   for finding in findings {
-    if plainly_fits(finding, error) { left &= ~finding.test.wrong_bits() }
+    if plainly_fits(finding, error) { left &= ~finding.diagnosis.test.wrong_bits() }
   }
 
   left == 0
@@ -85,8 +85,8 @@ fn plain_findings(cluster: Cluster, errors: [Error]) -> List<Finding> {
 
 fn plainly_kept(found: [Finding]) -> List<Finding> {
   found.filter(finding => {
-    bit_count = finding.test.wrong_bits().count_ones()
-    smaller = found.filter(other => other.test.wrong_bits().count_ones() < bit_count)
+    bit_count = finding.diagnosis.test.wrong_bits().count_ones()
+    smaller = found.filter(other => other.diagnosis.test.wrong_bits().count_ones() < bit_count)
     not plainly_explain(smaller, finding.diagnosed)
   })
 }
@@ -149,11 +149,11 @@ pub fn expect_plain_audit(cluster: Cluster, workload: Workload) {
 
     for finding in listed {
       expect plainly_fits(finding, finding.diagnosed)
-      answers =
-        List.filled_by(cluster.size, id => cluster.core(id).answer_to(finding.test.operations))
-      expect plain_winner(answers) == finding.test.agreed_answer
-      expect answers[core] != finding.test.agreed_answer
-      expect finding.votes == answers.count(answer => answer == finding.test.agreed_answer)
+      test = finding.diagnosis.test
+      answers = List.filled_by(cluster.size, id => cluster.core(id).answer_to(test.operations))
+      expect plain_winner(answers) == test.agreed_answer
+      expect answers[core] != test.agreed_answer
+      expect finding.votes == answers.count(answer => answer == test.agreed_answer)
     }
   }
 }

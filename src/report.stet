@@ -10,8 +10,7 @@ import ./sightings { Sightings }
 import ./signature { Signature }
 import ./survey { Survey }
 import ./tally { Suspect, Tally }
-import ./trial { FailingTest }
-import ./trigger { Trigger, bit_ranges }
+import ./trigger { bit_ranges }
 import ./vote { Verdict }
 import ./workload { Workload }
 
@@ -92,7 +91,7 @@ pub fn suspect_lines(suspect: Suspect, diagnosis: Diagnosis?) -> List<Text> {
   if diagnosis is some(found) {
     lines.push(field("first error", "chain {blame.chain.number}, step {found.step}"))
     winner = "the witnesses' 0x{found.test.agreed_answer.hex(1)}"
-    lines.append(diagnosis_lines(found.test, found.trigger, found.needs_caution, winner))
+    lines.append(diagnosis_lines(found, winner))
   } else {
     lines.push(field("first error", "chain {blame.chain.number}"))
     lines.push(field("short test", "none, since the error didn't repeat outside its chain"))
@@ -101,12 +100,8 @@ pub fn suspect_lines(suspect: Suspect, diagnosis: Diagnosis?) -> List<Text> {
   lines
 }
 
-fn diagnosis_lines(
-  test: FailingTest,
-  trigger: Trigger,
-  needs_caution: Bool,
-  winner: Str,
-) -> List<Text> {
+fn diagnosis_lines(diagnosis: Diagnosis, winner: Str) -> List<Text> {
+  Diagnosis { test, trigger, needs_caution, .. } = diagnosis
   latest_first = test.operations.reversed().map(operation => operation.op.mnemonic)
   var lines: List<Text> = [
     field("operation", latest_first.join(", right after ")),
@@ -140,13 +135,14 @@ pub fn audit_suspect_lines(core: CoreId, record: Record, findings: [Finding]) ->
 
 fn finding_lines(finding: Finding, strikes: Sightings<Place>) -> List<Text> {
   first = strikes.first else panic("a fault should fit the error that was diagnosed")
-  winner = "0x{finding.test.agreed_answer.hex(1)} from {finding.votes.with_noun("core", "cores")}"
+  answer = finding.diagnosis.test.agreed_answer
+  winner = "0x{answer.hex(1)} from {finding.votes.with_noun("core", "cores")}"
   var lines: List<Text> = [
     field("struck", "on {steps(strikes.count)}"),
     field("first error", place_text(first)),
   ]
 
-  lines.append(diagnosis_lines(finding.test, finding.fault.trigger, finding.needs_caution, winner))
+  lines.append(diagnosis_lines(finding.diagnosis, winner))
   lines
 }
 
