@@ -6,8 +6,8 @@ import ./core { Run }
 import ./model { agree_for, never_coincide, result_at, signature_after, step_folds_its_result }
 
 // Returns the position of a step before which the suspect's signature is the same as a witness's,
-// and after which it isn't. That's its first wrong result, unless later ones happened to put all 64
-// bits of its signature right again.
+// and after which it isn't. That's its first wrong result, unless later ones happened to put both
+// words of its signature right again.
 //
 // It keeps one checkpoint for each of the two cores, at the latest place where they're known to
 // agree, and resumes from there. So each core runs about one chain's worth of steps in all.

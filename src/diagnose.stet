@@ -6,13 +6,12 @@ import ./cluster { Cluster }
 import ./core { Core, Run }
 import ./fault { Fault }
 import ./model { agree_for, never_coincide, operation_at, result_at, same_results_same_state }
+import ./one_fault { describes, has_one_fault, one_fault_is_recovered, one_fault_needs_no_caution }
 import ./ops { Operation }
-import ./shrink {
-  Symptom, describes, has_one_fault, is_minimal, is_too_broad, one_fault_is_recovered,
-  one_fault_needs_no_caution, shrink, triggering_bits, triggering_level,
-}
+import ./shrink { Symptom, is_minimal, shrink }
 import ./trial { FailingTest, Panel, fails_on, unanimous_witnesses_win }
 import ./trigger { Operand, Trigger, has_bit }
+import ./triggering { is_too_broad, triggering_bits, triggering_level }
 
 // A fault may depend on what the core did just before, so the test starts with this many steps.
 const excerpt_size = 8
@@ -25,7 +24,7 @@ pub data Origin { excerpt: FailingTest, symptom: Symptom }
 // The test is a simplest one with the excerpt's symptom. The trigger has the bits of both, apart
 // from any that aren't true of the excerpt's last operation.
 pub spec fn Diagnosis.is_simplest_for(self, panel: Panel, origin: Origin) -> Bool {
-  Origin { excerpt, symptom } = origin
+  (excerpt, symptom) = (origin.excerpt, origin.symptom)
   error = excerpt.operations[excerpt.operations.size - 1]
   fails_on(panel, excerpt)
     and symptom.is_of(panel, excerpt)

@@ -5,9 +5,7 @@ import ./fault { CoreId }
 import ./model { healthy_signature, operation_at, result_at, state_after }
 import ./survey { Survey }
 import ./vote { votes_for, winner_of }
-import ./voted {
-  chain_errors, chain_splits, errors_in, next_chain_joins, splits_in, sum_in, voted_state,
-}
+import ./voted { chain_errors, errors_in, next_chain_joins, splits_in, sum_in, voted_state }
 import ./workload { Stretch, Workload }
 
 // What each core gives at that step, on a healthy core's operands.

@@ -1,7 +1,7 @@
 // Compares the cores on all of a seed's chains, which the threads share out.
 import parallel
 import ./blame { all_signatures, most_are_right, right_majority_wins }
-import ./chain { Chain, Count }
+import ./chain { Chain }
 import ./cluster { Cluster }
 import ./fault { CoreId }
 import ./model { healthy_signature }

@@ -1,12 +1,10 @@
-// Makes a failing test as short and as simple as it can be while it still fails in the same way,
-// and finds the bits that it depends on. It only learns about the fault by trying tests.
-part proofs/shrink
-
-import ./core { Core }
-import ./fault { Fault }
+// Makes a failing test as short and as simple as it can be while it still fails in the same way.
+// It only learns about the fault by trying tests.
+import ./flipping { flipped, value_of, with_flip }
 import ./ops { Op, Operation }
-import ./trial { FailingTest, Panel, fails_on, unanimous_witnesses_win }
-import ./trigger { Bit, Operand, Pattern, Trigger, has_bit }
+import ./trial { FailingTest, Panel, fails_on }
+import ./trigger { Operand, Trigger }
+import ./triggering { is_trigger_of, triggering_bits }
 
 // What marks out one error. A test that fails in other bits, or without the operand bits and the
 // previous op that this error needed, has run into another fault, which may be a witness's.
@@ -142,179 +140,25 @@ fn first_simpler(panel: Panel, symptom: Symptom, test: FailingTest) -> FailingTe
     }
   }
 
-  prove every position in 0..64 { clearing_masks[9 + position] == u64(1) << position }
+  // Each single bit has been tried, since their masks follow the wide ones.
+  prove every position in 0..64 {
+    clearing_masks[wide_masks.size + position] == u64(1) << position
+  }
+
   none
 }
 
-// A whole word, then each byte, then each bit.
-const clearing_masks: List<u64> = [u64.max_value()]
-  + List.filled_by(8, byte => u64(0xff) << (8 * byte))
-  + List.filled_by(64, bit => u64(1) << bit)
+// A whole word, and then each byte.
+const wide_masks: List<u64> = [u64.max_value()] + List.filled_by(8, byte => u64(0xff) << (8 * byte))
+const clearing_masks: List<u64> = wide_masks + List.filled_by(64, bit => u64(1) << bit)
 
-spec fn with_flip(operations: [Operation], at: Int, operand: Operand, bits: u64) -> [Operation] {
-  Operation { op, a, b } = operations.get(at) else return operations
-  operations.with_item_at(
-    at,
-    if operand is :a { Operation { op, a: a ^ bits, b } } else { Operation { op, a, b: b ^ bits } },
-  )
-}
+proof fn clearing_lightens(operations: [Operation], at: Size, operand: Operand, bits: u64) {
+  require at < operations.size
 
-// That bit's value in the last operation, if flipping it alone puts any of the wrong bits right.
-pub spec fn triggering_level(
-  panel: Panel,
-  test: FailingTest,
-  operand: Operand,
-  position: Bit,
-) -> Bool? {
-  last = try test.operations.last()
-  changed = with_flip(test.operations, test.operations.size - 1, operand, u64(1) << position)
-  error = try panel.error_in(changed)
-  if error & test.wrong_bits() == test.wrong_bits() { return none }
-
-  has_bit(if operand is :a { last.a } else { last.b }, position)
-}
-
-pub spec fn is_trigger_of(trigger: Trigger, panel: Panel, test: FailingTest) -> Bool {
-  every operand: Operand {
-    every position in 0..64 {
-      trigger.level(operand, position) == triggering_level(panel, test, operand, position)
-    }
-  }
-}
-
-// The bits of the last operation that each put a wrong bit right when they alone are flipped.
-// The test may still fail then, if the flip sets off another fault.
-pub fn triggering_bits(panel: Panel, test: FailingTest) -> Trigger {
-  spec operation = test.operations[test.operations.size - 1]
-  claim is_trigger_of(result, panel, test)
-  claim result.matches(operation.a, operation.b)
-
-  last = test.operations.size - 1
-  var trigger = Trigger {}
-  for done, operand in Operand.all {
-    invariant trigger.matches(operation.a, operation.b)
-    invariant every each: Operand {
-      every at in 0..64 {
-        trigger.level(each, at)
-          == if Int(each) < done { triggering_level(panel, test, each, at) } else { none }
-      }
-    }
-
-    for position in 0..64 {
-      invariant trigger.matches(operation.a, operation.b)
-      invariant every each: Operand {
-        every at in 0..64 {
-          is_done = Int(each) < Int(operand) or (each == operand and at < position)
-          trigger.level(each, at)
-            == if is_done { triggering_level(panel, test, each, at) } else { none }
-        }
-      }
-
-      bit = u64(1) << position
-      if panel.wrong_bits_in(flipped(test.operations, last, operand, bit)) is some(error)
-          and error & test.wrong_bits() != test.wrong_bits() {
-        proof bit_is_all_or_nothing(value_of(operation, operand), position)
-        trigger.add(operand, bit, value_of(test.operations[last], operand) & bit != 0)
-      }
-    }
+  spec value = if operand is :a { operations[at].a } else { operations[at].b }
+  claim if value & bits != 0 {
+    weight(with_flip(operations, at, operand, value & bits)) < weight(operations)
   }
 
-  trigger
-}
-
-// A wrong bit comes right when all of the last operation's bits outside the trigger are flipped.
-// Faults that strike together hide each other's triggers from any one flip, but seldom from this.
-pub fn is_too_broad(trigger: Trigger, panel: Panel, test: FailingTest) -> Bool {
-  last = test.operations.size - 1
-  changed = flipped(flipped(test.operations, last, :a, ~trigger.a.mask), last, :b, ~trigger.b.mask)
-  panel.wrong_bits_in(changed) is some(error) and error & test.wrong_bits() != test.wrong_bits()
-}
-
-fn value_of(operation: Operation, operand: Operand) -> u64 {
-  match operand {
-    :a => operation.a
-    :b => operation.b
-  }
-}
-
-fn flipped(operations: [Operation], at: Size, operand: Operand, bits: u64) -> List<Operation> {
-  claim result == with_flip(operations, at, operand, bits)
-
-  var changed = copy operations
-  match operand {
-    :a => changed[at].a ^= bits
-    :b => changed[at].b ^= bits
-  }
-
-  changed
-}
-
-// The suspect has just this fault, and its witnesses have none.
-pub spec fn has_one_fault(panel: Panel, fault: Fault) -> Bool {
-  panel.suspect.planted() == [fault]
-    and panel.witnesses.size >= 2
-    and every witness in panel.witnesses { witness.planted().is_empty() }
-}
-
-// The test ends with the fault's op and has its wrong bits, and the trigger names its bits.
-pub spec fn describes(fault: Fault, test: FailingTest, trigger: Trigger) -> Bool {
-  test.operations[test.operations.size - 1].op == fault.op
-    and test.suspect_answer ^ test.agreed_answer == fault.flips
-    and every operand: Operand {
-      every position in 0..64 {
-        trigger.level(operand, position) == fault.trigger.level(operand, position)
-      }
-    }
-}
-
-pub proof fn one_fault_needs_no_caution(
-  panel: Panel,
-  fault: Fault,
-  test: FailingTest,
-  trigger: Trigger,
-) {
-  require has_one_fault(panel, fault), fails_on(panel, test), describes(fault, test, trigger)
-
-  claim not is_too_broad(trigger, panel, test)
-
-  at = test.operations.size - 1
-  last = test.operations[at]
-  other_bits_keep_match(fault.trigger.a, trigger.a.mask, last.a)
-  other_bits_keep_match(fault.trigger.b, trigger.b.mask, last.b)
-  one_fault_decides(panel, fault, test.operations)
-  one_fault_decides(
-    panel,
-    fault,
-    with_flip(with_flip(test.operations, at, :a, ~trigger.a.mask), at, :b, ~trigger.b.mask),
-  )
-}
-
-pub proof fn one_fault_is_recovered(
-  panel: Panel,
-  fault: Fault,
-  test: FailingTest,
-  trigger: Trigger,
-) {
-  require has_one_fault(panel, fault), fails_on(panel, test)
-  require is_trigger_of(trigger, panel, test)
-
-  claim describes(fault, test, trigger)
-
-  at = test.operations.size - 1
-  last = test.operations[at]
-  right = last.op.compute(last.a, last.b)
-  one_fault_decides(panel, fault, test.operations)
-  prove test.agreed_answer == right
-  prove last.op == fault.op
-    and fault.trigger.matches(last.a, last.b)
-    and test.suspect_answer == right ^ fault.flips
-  prove every operand: Operand {
-    every position in 0..64 {
-      trigger.level(operand, position) == fault.trigger.level(operand, position)
-    }
-  } by {
-    one_fault_decides(panel, fault, with_flip(test.operations, at, operand, u64(1) << position))
-    flip_breaks_match(fault.trigger.a, last.a, position)
-    flip_breaks_match(fault.trigger.b, last.b, position)
-  }
+  prove value & bits == 0 or value ^ (value & bits) < value by bits
 }

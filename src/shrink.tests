@@ -1,4 +1,7 @@
+import ./core { Core }
+import ./fault { Fault }
 import ./helpers { core_with }
+import ./trigger { Pattern }
 
 fn panel_for(suspect: Core) -> Panel {
   Panel { suspect, witnesses: [Core.healthy(), Core.healthy()] }

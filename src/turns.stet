@@ -11,7 +11,7 @@ import ./recording { OpenChain }
 import ./sharing { ThreadCount, part_start, round_size }
 import ./survey { Survey }
 import ./voted { ends_audit, has_no_error }
-import ./workload { Job, Workload }
+import ./workload { Workload }
 
 pub fn survey_in_turns(
   cluster: Cluster,
