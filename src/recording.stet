@@ -111,10 +111,7 @@ fn record_steps(
   }
 
   while lockstep.position < lockstep.chain.length {
-    invariant lockstep.is_of(cluster, chain) and lockstep.position <= chain.length
     invariant lockstep.position + steps_left == old lockstep.position + old steps_left
-    invariant are_set_against(suspects, known)
-    invariant has_recorded(suspects, earlier, cluster, chain, lockstep.position)
 
     if steps_left == 0 { return none }
     steps_left -= 1

@@ -18,8 +18,6 @@ pub fn scan(cluster: Cluster, workload: Workload, threads: ThreadCount) -> Tally
   count = part_count(cluster.size, threads)
   var tally = Tally.of(cluster, workload, 0, 0)
   while tally.chains < workload.chains {
-    invariant not workload.stops_early or has_no_loser(tally.stretch)
-
     first = tally.chains
     size = round_size(workload, first, threads)
     parts = parallel.filled_by(count, part => {

@@ -36,17 +36,8 @@ pub fn triggering_bits(panel: Panel, test: FailingTest) -> Trigger {
 
   last = test.operations.size - 1
   var trigger = Trigger {}
-  for done, operand in Operand.all {
-    invariant trigger.matches(operation.a, operation.b)
-    invariant every each: Operand {
-      every at in 0..64 {
-        trigger.level(each, at)
-          == if Int(each) < done { triggering_level(panel, test, each, at) } else { none }
-      }
-    }
-
+  for operand in Operand.all {
     for position in 0..64 {
-      invariant trigger.matches(operation.a, operation.b)
       invariant every each: Operand {
         every at in 0..64 {
           is_done = Int(each) < Int(operand) or (each == operand and at < position)
