@@ -18,11 +18,12 @@ None.
 6. A run keeps only a few signatures, and its memory has a ceiling, however long it is and however
    many errors it meets.
 7. A trigger is true of the error that was diagnosed.
-8. A run with `--stop` ends with the lowest-numbered chain in which a core was outvoted, even if a
-   tie cut that chain short. So it finds a suspect just when the same run without `--stop` does.
-   Apart from its `Stopped early` line, it gives the report and the exit code of a run that asks for
-   just the chains up to there, whatever later ones other threads had reached. It takes about as
-   long as that run too, whatever `--chains` is, or somewhat longer if ties cut some chains short.
+8. A run with `--stop` ends with the lowest-numbered chain in which a core was outvoted, if there is
+   one, even if a tie cut that chain short. So it finds a suspect just when the same run without
+   `--stop` does. Apart from its `Stopped early` line, it gives the report and the exit code of a
+   run that asks for just the chains that it ran, and later ones that other threads had reached
+   count as not run. It takes about as long as that run too, whatever `--chains` is, or somewhat
+   longer if ties cut some chains short.
 9. A healthy core is blamed without the warning only if more than half of the cores gave the same
    wrong answer.
 10. If a core has up to eight faults that flip different bits, each strikes alone at least once, and

@@ -173,8 +173,8 @@ The exit code says how the run ended.
   it. The other suspects don't vote on the test either, so when half of the cores or more are faulty,
   it may not blame its suspect in `replay`. An audit asks every core.
 - Two faults can be crafted to hide each other in a signature. A scan then misses them, or takes a
-  later step for the first error, and may name the core with no short test. An audit doesn't miss
-  them.
+  later step for the first error. If that step doesn't go wrong outside its chain, the core is still
+  named, with no short test. An audit doesn't miss them.
 
 **Several faults in one core**
 - An audit lists at most eight faults for each core. Faults that have only ever struck together can be
