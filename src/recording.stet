@@ -120,8 +120,7 @@ fn record_steps(
       return :split(lockstep.place())
     }
 
-    // Few steps have errors, and a healthy audit is measurably quicker for this test.
-    if not errors.is_empty() { add_errors(edit suspects, errors, known) }
+    add_errors(edit suspects, errors, known)
   }
 
   :finished(lockstep.signature.sum)
